@@ -1,0 +1,55 @@
+// The shared store that holds the input. Nodes read it a run at a time, and cut runs into batches.
+import random
+import ./intervals { Interval }
+import ./records { Rank, Record }
+
+pub type RunSize = Size where it >= 1
+
+// Run 0 is the first `run_size` records, run 1 is the next, and so on. The last may be shorter.
+pub data Input { records: List<Record>, run_size: RunSize }
+
+pub type Run { pub readonly number: Size, pub readonly records: List<Record> }
+  claim @records.is_sorted()
+
+// All the records of one run that lie in `interval`, in order. That stays true of a batch however
+// long it's on the network, and whoever owns the interval by then.
+pub data Batch { run: Size, interval: Interval, records: List<Record> }
+
+pub fn Input.run_count(self) -> Size { @records.size.ceil_div(@run_size) }
+
+fn Input.stored_run(self, number: Size) -> [Record] {
+  @records[number * @run_size..].first_items(@run_size)
+}
+
+pub fn Input.read_run(self, number: Size) -> Run {
+  require number < @run_count()
+  claim result.number == number and is_permutation(result.records, @stored_run(number))
+
+  Run { number, records: @stored_run(number).sorted() }
+}
+
+pub fn Run.batch_for(self, interval: Interval) -> Batch {
+  require not interval.is_empty()
+  claim result.run == @number and result.interval == interval
+  claim result.records == @records.filter(record => interval.has(record.rank))
+
+  first = @records.partition_point(record => record.rank < interval.start)
+  end = @records.partition_point(record => interval.ends_after(record.rank))
+  Batch { run: @number, interval, records: @records[first..end] }
+}
+
+// Returns the ranks of `wanted` different records from `runs`, or of them all if there are fewer.
+// It draws one from each of that many equal stretches, so that no part of the input is passed over.
+pub fn Input.sample(self, runs: [Size], wanted: Size, edit rng: random.Rng) -> List<Rank> {
+  require runs.is_sorted()
+
+  available = runs.sum(run => @stored_run(run).size)
+  count = min(wanted, available)
+  var sample = List<Rank>()
+  for stretch in 0..count {
+    index = rng.between(stretch * available / count, (stretch + 1) * available / count - 1)
+    sample.push(@stored_run(runs[index / @run_size])[index % @run_size].rank)
+  }
+
+  sample
+}
