@@ -15,6 +15,19 @@ pub type Run { pub readonly number: Size, pub readonly records: List<Record> }
 // long it's on the network, and whoever owns the interval by then.
 pub data Batch { run: Size, interval: Interval, records: List<Record> }
 
+pub spec fn Input.run_of(self, record: Record) -> Int { record.rank.position / @run_size }
+
+pub spec fn Batch.is_true_to(self, source: Input) -> Bool {
+  every record: Record {
+    @records.count_of(record)
+      == if @interval.has(record.rank) and source.run_of(record) == @run {
+        source.records.count_of(record)
+      } else {
+        0
+      }
+  }
+}
+
 pub fn Input.run_count(self) -> Size { @records.size.ceil_div(@run_size) }
 
 fn Input.stored_run(self, number: Size) -> [Record] {
