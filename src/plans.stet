@@ -1,0 +1,129 @@
+// The plan that says who owns and who reads what, and how the leader revises it.
+import ./dividing { NodeId, Piece, Sample }
+import ./holdings { Holding }
+import ./intervals { Interval }
+import ./records { Rank }
+
+// Every node follows the highest version that it has seen. Two leaders may pick the same number,
+// and so may one leader before and after a crash, so the other fields tell their plans apart.
+pub data Version { number: Size, author: NodeId, made_at: Size }
+
+Version is Ordered
+
+pub const no_version = Version { number: 0, author: 0, made_at: 0 }
+
+pub data Plan {
+  version: Version,
+  pieces: List<Piece>,  // They never overlap, but leave a gap while no node has room for it.
+  readers: List<NodeId>,
+  sample: Sample,  // This lets any node take over as leader without sampling again.
+}
+
+// What a node tells the others about one holding. It's also how it asks for the missing batches.
+pub data Progress {
+  interval: Interval,
+  count: Size,
+  missing: List<Bool>,
+  missing_count: Size,
+  has_overflowed: Bool,
+}
+
+// What a node tells the others about itself at each heartbeat.
+pub data Status {
+  node: NodeId,
+  sent_at: Size,
+  version: Version,
+  room: Size,
+  holdings: List<Progress>,
+  sample: List<Rank>,  // This is left empty once the node has a plan.
+}
+
+// What the leader makes of the nodes' statuses.
+pub type Decision = wait | announce(Plan) | finish(List<Piece>)
+
+// The facts of the job that the leader plans by.
+pub data Job { node_count: Size, record_count: Size }
+
+pub fn Progress.of(holding: Holding) -> Progress {
+  Progress {
+    interval: holding.interval,
+    count: holding.records.size,
+    missing: holding.missing,
+    missing_count: holding.missing_count,
+    has_overflowed: holding.has_overflowed,
+  }
+}
+
+pub fn Progress.is_complete(self) -> Bool { @missing_count == 0 }
+
+// The runs are dealt to the nodes in turn, and an absent node's are dealt again among the readers.
+pub fn reader_of(run: Size, readers: [NodeId], node_count: Size) -> NodeId {
+  require not readers.is_empty(), node_count > 0
+  claim readers.has(result)
+
+  home = run % node_count
+  if readers.has(home) { home } else { readers[run / node_count % readers.size] }
+}
+
+// Estimates how many records the holding will have in the end. It's exact once that's complete.
+fn Progress.expected_count(self, sample: Sample) -> Size {
+  if @is_complete() { return @count }
+  to_come = sample.estimate(@interval).mul_div(@missing_count, @missing.size, :ceiling)
+  @count + (to_come else panic("a holding is missing more runs than there are"))
+}
+
+// A node that's still filling a holding that overflowed gets nothing more, whatever the sample
+// says, since the sample was wrong about it.
+fn Status.spare_room(self, sample: Sample) -> Size {
+  if @holdings.any(holding => holding.has_overflowed and not holding.is_complete()) { return 0 }
+  max(@room - @holdings.sum(holding => holding.expected_count(sample)), 0)
+}
+
+// Divides the gaps between the `held` pieces, for as long as any node has room to spare.
+fn fill_gaps(held: [Piece], sample: Sample, take spare: List<Size>) -> List<Piece> {
+  var added = List<Piece>()
+  for gap in intervals.gaps_between(held.map(piece => piece.interval)) {
+    if spare.all(room => room == 0) { break }
+    for piece in sample.divide(gap, spare) {
+      spare[piece.owner] = max(spare[piece.owner] - sample.estimate(piece.interval), 0)
+      added.push(piece)
+    }
+  }
+
+  added
+}
+
+// Decides what to do about `current`, given the latest status of each node that seems to be alive.
+//
+// The first plan, an overflow and a crash are all the same case: some interval is held by no living
+// node, and it's divided among those that have room.
+pub fn review(job: Job, current: Plan?, statuses: [Status], leader: NodeId, now: Size) -> Decision {
+  version = current?.version else no_version
+
+  // Holdings from different plans could overlap, so the leader waits until the nodes agree.
+  if statuses.any(status => status.version != version) { return :wait }
+
+  var held = statuses.flat_map(status => {
+    status.holdings.map(holding => Piece { interval: holding.interval, owner: status.node })
+  })
+
+  held.sort_by(piece => piece.interval.start)
+
+  is_complete = statuses.all(status => status.holdings.all(holding => holding.is_complete()))
+  count = statuses.sum(status => status.holdings.sum(holding => holding.count))
+  if is_complete and count == job.record_count { return :finish(held) }
+
+  sample = current?.sample else Sample(statuses.flat_map(status => status.sample), job.record_count)
+  var spare = List.filled(job.node_count, Size(0))
+  for status in statuses { spare[status.node] = status.spare_room(sample) }
+  added = fill_gaps(held, sample, spare)
+
+  readers = statuses.map(status => status.node)
+  if added.is_empty() and current?.readers == readers { return :wait }
+  :announce(Plan {
+    version: Version { number: version.number + 1, author: leader, made_at: now },
+    pieces: (held + added).sorted_by(piece => piece.interval.start),
+    readers,
+    sample,
+  })
+}
