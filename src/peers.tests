@@ -1,0 +1,26 @@
+fn status(node: NodeId, sent_at: Size) -> Frozen<Status> {
+  Frozen.of(Status { node, sent_at, version: plans.no_version, room: 0, holdings: [], sample: [] })
+}
+
+test "a silent node leads until patience runs out" {
+  var peers = Peers(3, 10, 0)
+  for node in [1, 2] { peers.hear(status(node, 7), 8) }
+  expect peers.leader(10) == 0 and not peers.has_heard_all_living(10)
+  expect peers.leader(11) == 1 and peers.has_heard_all_living(11)
+  expect peers.living(18).size == 2 and peers.living(19).is_empty()
+}
+
+test "a false alarm doubles the patience" {
+  var peers = Peers(1, 10, 0)
+  peers.hear(status(0, 0), 10)
+  expect peers.leader(21) is none
+  peers.hear(status(0, 20), 21)
+  expect peers.leader(41) == 0 and peers.leader(42) is none
+}
+
+test "a status that was overtaken on the way doesn't replace the newer one" {
+  var peers = Peers(1, 10, 0)
+  peers.hear(status(0, 4), 5)
+  peers.hear(status(0, 2), 6)
+  expect peers.living(16).map(known => known.sent_at) == [4]
+}
