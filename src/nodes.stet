@@ -1,0 +1,192 @@
+// The rules that every node follows. A node knows only its own state and what it's been sent, and
+// it acts only when its clock ticks or a message arrives.
+import random
+import ./dividing { NodeId, Piece }
+import ./input { Batch, Input, RunSize }
+import ./intervals { Interval }
+import ./peers { Peers }
+import ./plans { Job, Plan, Progress, Status, Version }
+import ./records { Rank, Record }
+import ./storage { Receipt, Storage }
+
+pub type Message = status(Frozen<Status>) | plan(Frozen<Plan>) | batch(Batch)
+
+// What a node reports to whoever started the sort.
+pub type Event = announced(Frozen<Plan>) | received(Receipt) | finished(List<Piece>)
+
+pub data Outbox { messages: List<(NodeId, Message)> = [], events: List<Event> = [] }
+
+// The longest that a message can take, in ticks.
+pub type Delay = u16 where it >= 1
+
+// What every node is told when it starts.
+pub data Config { job: Job, sample_size: Size, runs_per_tick: Size, max_delay: Delay }
+
+fn Config.heartbeat(self) -> Size { @max_delay }
+fn Config.patience(self) -> Size { 8 * @heartbeat() }
+
+// Long enough for a batch to arrive, and for the next status to come back without asking for it.
+fn Config.round_trip(self) -> Size { 2 * Int(@max_delay) + @heartbeat() }
+
+// A run that this node is to read for whoever asks, though not again before `due_at`.
+type Duty { run: Size, due_at: Size = 0 }
+
+pub type Node {
+  id: NodeId,
+  config: Config,
+  pub readonly storage: Storage,
+  peers: Peers,
+  sample: List<Rank>,
+  plan: Frozen<Plan>? = none,
+  duties: List<Duty> = [],
+  next_duty: Size = 0,
+  rng: random.Rng,
+}
+
+// Starts a node with nothing in its memory, whether for the first time or after a crash.
+pub fn Node.new(
+  id: NodeId,
+  capacity: Size,
+  config: Config,
+  source: Input,
+  take rng: random.Rng,
+  now: Size,
+) -> Node {
+  claim result.storage.capacity == capacity
+
+  everyone = List.filled_by(config.job.node_count, node => Size(node))
+  sample = source.sample(runs_of(id, everyone, config.job, source), config.sample_size, edit rng)
+  peers = Peers(config.job.node_count, config.patience(), now)
+  Node { id, config, storage: Storage(capacity, source.run_size), peers, sample, rng }
+}
+
+fn runs_of(id: NodeId, readers: [NodeId], job: Job, source: Input) -> List<Size> {
+  var runs = List<Size>()
+  for run in 0..source.run_count() {
+    if plans.reader_of(run, readers, job.node_count) == id { runs.push(run) }
+  }
+
+  runs
+}
+
+fn Node.version(self) -> Version { @plan?.version else plans.no_version }
+
+pub fn Node.on_tick(edit self, now: Size, source: Input, edit outbox: Outbox) {
+  if now % @config.heartbeat() == 0 {
+    @send_status(now, edit outbox)
+    if @peers.leader(now) == @id { @lead(now, source, edit outbox) }
+  }
+
+  @send_batches(now, source, edit outbox)
+}
+
+pub fn Node.on_message(edit self, now: Size, message: Message, source: Input, edit outbox: Outbox) {
+  match message {
+    :status(status) => @hear(now, status, edit outbox)
+    :plan(plan) => if plan.version > @version() { @follow(plan, source) }
+    :batch(batch) => outbox.events.push(:received(@storage.receive(batch)))
+  }
+}
+
+// Returns this node's records in `interval`, in order, if it has them all.
+pub fn Node.finished_piece(self, interval: Interval) -> [Record]? {
+  holding = try @storage.holdings.first_where(holding => holding.interval == interval)
+  if holding.is_complete() { holding.records } else { none }
+}
+
+fn Node.broadcast(self, message: Message, edit outbox: Outbox) {
+  for node in 0..@config.job.node_count {
+    if node != @id { outbox.messages.push((node, message)) }
+  }
+}
+
+fn Node.send_status(edit self, now: Size, edit outbox: Outbox) {
+  status = Frozen.of(Status {
+    node: @id,
+    sent_at: now,
+    version: @version(),
+    room: @storage.room,
+    holdings: @storage.holdings.map(holding => Progress.of(holding)),
+    sample: @sample,
+  })
+
+  @broadcast(:status(status), edit outbox)
+  @peers.hear(status, now)
+}
+
+// The leader brings a node that's behind up to date, and any node does that for the leader.
+fn Node.hear(edit self, now: Size, status: Frozen<Status>, edit outbox: Outbox) {
+  @peers.hear(status, now)
+  plan = @plan else return
+  if status.version >= plan.version { return }
+  leader = @peers.leader(now)
+  if leader == @id or leader == status.node { outbox.messages.push((status.node, :plan(plan))) }
+}
+
+fn Node.lead(edit self, now: Size, source: Input, edit outbox: Outbox) {
+  if not @peers.has_heard_all_living(now) { return }
+  statuses = @peers.living(now).map(status => status.value)
+  match plans.review(@config.job, @plan?.value, statuses, @id, now) {
+    :wait => {}
+    :announce(revised) => {
+      plan = Frozen.of(revised)
+      @follow(plan, source)
+      @broadcast(:plan(plan), edit outbox)
+      outbox.events.push(:announced(plan))
+    }
+    :finish(pieces) => outbox.events.push(:finished(pieces))
+  }
+}
+
+fn Node.follow(edit self, plan: Frozen<Plan>, source: Input) {
+  owned = plan.pieces.filter(piece => piece.owner == @id).map(piece => piece.interval)
+  @storage.own(owned, source.run_count())
+
+  // The runs are read in a random order, so that what a receiver has had so far is a fair guide to
+  // what's still to come, even if the input is already sorted.
+  if @plan?.readers != plan.readers {
+    @duties = runs_of(@id, plan.readers, @config.job, source).map(run => Duty { run })
+    @rng.shuffle(edit @duties)
+    @next_duty = 0
+  }
+
+  @plan = plan
+  @sample.clear()
+}
+
+// A receiver keeps asking for a batch until it has it, so there are no acknowledgments, and a
+// sender keeps nothing. It reads the run again.
+fn Node.send_batches(edit self, now: Size, source: Input, edit outbox: Outbox) {
+  statuses = @peers.living(now)
+  var runs_read = 0
+  for _ in 0..@duties.size {
+    if runs_read == @config.runs_per_tick { return }
+    edit duty = @duties[@next_duty]
+    @next_duty = (@next_duty + 1) % @duties.size
+    if duty.due_at > now { continue }
+    requests = requests_for(duty.run, statuses)
+    if requests.is_empty() { continue }
+
+    run = @storage.read_run(source, duty.run)
+    for request in requests {
+      outbox.messages.push((request.owner, :batch(run.batch_for(request.interval))))
+    }
+
+    duty.due_at = now + @config.round_trip()
+    runs_read += 1
+  }
+}
+
+// Returns the pieces that are still missing their batch from `run`.
+fn requests_for(run: Size, statuses: [Frozen<Status>]) -> List<Piece> {
+  var requests = List<Piece>()
+  for status in statuses {
+    for holding in status.holdings {
+      if holding.missing[run] {
+        requests.push(Piece { interval: holding.interval, owner: status.node })
+      }
+    }
+  }
+
+  requests
+}

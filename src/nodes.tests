@@ -1,0 +1,77 @@
+import ./dividing { Sample }
+import ./fixtures { keys_of, records_of, span }
+import ./holdings { Holding }
+import ./intervals { everything }
+
+// Node 0 reads the first run and node 1 the second.
+fn source() -> Input { Input { records: records_of("hfdbgeca"), run_size: 4 } }
+
+fn node_of(id: NodeId) -> Node {
+  job = Job { node_count: 2, record_count: 8 }
+  config = Config { job, sample_size: 4, runs_per_tick: 1, max_delay: 2 }
+  Node(id, 12, config, source(), random.new(1), 0)
+}
+
+fn Node.tick(edit self, now: Size) -> Outbox {
+  var outbox = Outbox {}
+  @on_tick(now, source(), edit outbox)
+  outbox
+}
+
+fn Node.deliver(edit self, now: Size, message: Message) -> Outbox {
+  var outbox = Outbox {}
+  @on_message(now, message, source(), edit outbox)
+  outbox
+}
+
+// A plan that gives node 1 a single interval.
+fn plan_of(number: Size, interval: Interval) -> Message {
+  version = Version { number, author: 0, made_at: 0 }
+  pieces: List<Piece> = [Piece { interval, owner: 1 }]
+  :plan(Frozen.of(Plan { version, pieces, readers: [0, 1], sample: Sample([], 8) }))
+}
+
+fn Node.status_at(edit self, now: Size) -> Message { @tick(now).messages[0].1 }
+
+fn Outbox.batches(self) -> List<Text> {
+  @messages.filter_map(((to, message)) => {
+    if message is :batch(batch) { "{keys_of(batch.records)} to {to}" } else { none }
+  })
+}
+
+test "the leader announces a plan once it has every sample" {
+  var leader = node_of(0), other = node_of(1)
+  expect leader.tick(0).events.is_empty()
+  _ = leader.deliver(1, other.status_at(0))
+  expect leader.tick(2).events is [:announced(plan)]
+    and plan.pieces.map(piece => (piece.interval.start.key, piece.owner)) == [("", 0), ("e", 1)]
+}
+
+test "a plan that arrives after a newer one is ignored" {
+  var node = node_of(1)
+  _ = node.deliver(1, plan_of(2, span("c", "")))
+  _ = node.deliver(2, plan_of(1, everything))
+  expect node.storage.holdings == [Holding(span("c", ""), 2)]
+}
+
+test "a leader that has lost its plan is sent it" {
+  var leader = node_of(0), other = node_of(1)
+  _ = other.deliver(1, plan_of(3, everything))
+  expect other.deliver(2, leader.status_at(0)).messages == [(0, plan_of(3, everything))]
+}
+
+test "a batch is sent again after a round trip, until its owner stops asking" {
+  var reader = node_of(0), owner = node_of(1)
+  _ = reader.deliver(0, plan_of(1, span("c", "")))
+  _ = owner.deliver(0, plan_of(1, span("c", "")))
+  _ = reader.deliver(1, owner.status_at(0))
+  expect reader.tick(1).batches() == ["dfh to 1"]
+  expect reader.tick(5).batches().is_empty()
+
+  resent = reader.tick(7)
+  expect resent.batches() == ["dfh to 1"]
+  expect owner.deliver(8, resent.messages[0].1).events == [:received(:stored)]
+  expect owner.finished_piece(span("c", "")) is none
+  _ = reader.deliver(9, owner.status_at(8))
+  expect reader.tick(13).batches().is_empty()
+}
