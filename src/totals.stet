@@ -1,0 +1,50 @@
+// The transfer totals of a sort.
+import ./network { Envelope, Fate }
+import ./storage { Receipt }
+
+// What became of one kind of message.
+pub data Traffic { sent: Size = 0, lost: Size = 0, duplicated: Size = 0 }
+
+// A node's records that go to itself aren't counted as sent or received.
+pub data NodeTotals {
+  capacity: Size,
+  peak: Size = 0,
+  records_sent: Size = 0,
+  records_received: Size = 0,
+}
+
+pub data Totals {
+  nodes: List<NodeTotals>,
+  batches: Traffic = Traffic {},
+  control: Traffic = Traffic {},  // Statuses and plans.
+  local_records: Size = 0,
+  receipts: Map<Receipt, Int> = Map(),
+  batches_in_flight: Size = 0,  // When the sort ended.
+  plans: Size = 0,
+}
+
+pub fn Traffic.count(edit self, fate: Fate) {
+  @sent += 1
+  match fate {
+    :lost => @lost += 1
+    :carried => {}
+    :duplicated => @duplicated += 1
+  }
+}
+
+pub fn Totals.count_records_sent(edit self, envelope: Envelope) {
+  :batch(batch) = envelope.message else return
+  if envelope.from == envelope.to {
+    @local_records += batch.records.size
+  } else {
+    @nodes[envelope.from].records_sent += batch.records.size
+  }
+}
+
+pub fn Totals.count_records_received(edit self, envelope: Envelope) {
+  if envelope.message is :batch(batch) and envelope.from != envelope.to {
+    @nodes[envelope.to].records_received += batch.records.size
+  }
+}
+
+pub fn Totals.batches_that_were(self, receipt: Receipt) -> Int { @receipts.get(receipt) else 0 }
