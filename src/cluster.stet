@@ -4,6 +4,7 @@ import ./dividing { NodeId, Piece }
 import ./input { Input }
 import ./network { Conditions, Envelope, Network }
 import ./nodes { Config, Node, Outbox }
+import ./outages { Schedule }
 import ./plans { Job }
 import ./records { Record }
 import ./totals { NodeTotals, Totals }
@@ -13,16 +14,26 @@ pub const ticks_per_share = 100
 
 pub type Capacities = List<Size> where not it.is_empty()
 
-pub data Setup { capacities: Capacities, sample_size: Size, conditions: Conditions, seed: Int }
+pub data Setup {
+  capacities: Capacities,
+  sample_size: Size,
+  conditions: Conditions,
+  outages: Schedule = Schedule {},
+  seed: Int,
+}
 
 pub data SortedPiece { owner: NodeId, records: List<Record> }
 
 pub data Outcome { pieces: List<SortedPiece>, totals: Totals, ticks: Size }
 
-pub data NoRoom { room: Size }
+// Why a sort can never finish. `room` is what the surviving nodes have between them.
+pub type Failure = no_nodes_left | too_little_room(room: Size)
 
 type Cluster {
-  nodes: List<Node>,
+  setup: Setup,
+  config: Config,
+  rng: random.Rng,
+  nodes: List<Node?>,  // A node is none while it's down.
   network: Network,
   totals: Totals,
   now: Size = 0,
@@ -36,11 +47,12 @@ pub fn sort(source: Input, setup: Setup) -> Outcome {
     result.pieces.flat_map(piece => piece.records) == source.records.sorted()
   }
 
-  room = setup.capacities.sum(capacity => i128(capacity - source.run_size))
-  if room < source.records.size { fail NoRoom { room: Size(room) } }
-
   var cluster = Cluster(source, setup)
-  while cluster.pieces is none { cluster.step(source) }
+  while cluster.pieces is none {
+    if hopeless(source, setup, cluster.now) is some(failure) { fail failure }
+    cluster.step(source)
+  }
+
   pieces = take cluster.pieces else never
 
   // No node could afford this check, but the simulation can.
@@ -52,6 +64,20 @@ pub fn sort(source: Input, setup: Setup) -> Outcome {
   Outcome { pieces, totals, ticks: cluster.now }
 }
 
+// The nodes can't tell a lost peer from a slow one, and would wait for it forever. So it's the
+// simulation that gives up, once the nodes that are left can't hold the input.
+fn hopeless(source: Input, setup: Setup, now: Size) -> Failure? {
+  var survivors = 0, room = i128(0)
+  for id, capacity in setup.capacities {
+    if setup.outages.is_gone_for_good(id, now) { continue }
+    survivors += 1
+    room += capacity - source.run_size
+  }
+
+  if survivors == 0 { return :no_nodes_left }
+  if room < source.records.size { :too_little_room(Size(room)) } else { none }
+}
+
 fn Cluster.new(source: Input, setup: Setup) -> Cluster {
   node_count = setup.capacities.size
   config = Config {
@@ -61,41 +87,59 @@ fn Cluster.new(source: Input, setup: Setup) -> Cluster {
     max_delay: setup.conditions.max_delay,
   }
 
-  var rng = random.new(setup.seed), started = List<Node>()
-  for id, capacity in setup.capacities {
-    started.push(Node(id, capacity, config, source, random.new(rng.next()), 0))
-  }
-
   Cluster {
-    nodes: started,
-    network: Network(setup.conditions, rng),
+    setup,
+    config,
+    rng: random.stream(setup.seed, 0),
+    nodes: List.filled(node_count, none),
+    network: Network(setup.conditions, random.stream(setup.seed, 1)),
     totals: Totals { nodes: setup.capacities.map(capacity => NodeTotals { capacity }) },
   }
 }
 
 fn Cluster.step(edit self, source: Input) {
-  for envelope in @network.arrivals(@now) {
-    var outbox = Outbox {}
-    @totals.count_records_received(envelope)
-    @nodes[envelope.to].on_message(@now, envelope.message, source, edit outbox)
-    @dispatch(envelope.to, outbox)
-  }
-
-  for id in 0..@nodes.size {
-    var outbox = Outbox {}
-    @nodes[id].on_tick(@now, source, edit outbox)
-    @totals.nodes[id].peak = @nodes[id].storage.peak
-    @dispatch(id, outbox)
-  }
-
+  for id in 0..@nodes.size { @start_or_stop(id, source) }
+  for envelope in @network.arrivals(@now) { @deliver(envelope, source) }
+  for id in 0..@nodes.size { @tick(id, source) }
   @now += 1
+}
+
+fn Cluster.start_or_stop(edit self, id: NodeId, source: Input) {
+  if @setup.outages.is_down(id, @now) {
+    @nodes[id] = none
+  } else if @nodes[id] is none {
+    @nodes[id] = Node(id, @setup.capacities[id], @config, source, random.new(@rng.next()), @now)
+  }
+}
+
+fn Cluster.is_cut_off(self, id: NodeId) -> Bool { @setup.outages.is_cut_off(id, @now) }
+
+fn Cluster.deliver(edit self, envelope: Envelope, source: Input) {
+  is_blocked =
+    envelope.from != envelope.to and (@is_cut_off(envelope.from) or @is_cut_off(envelope.to))
+  if not is_blocked and edit @nodes[envelope.to] is some(node) {
+    var outbox = Outbox {}
+    node.on_message(@now, envelope.message, source, edit outbox)
+    @totals.count_records_received(envelope)
+    @dispatch(envelope.to, outbox)
+  } else {
+    @totals.traffic_of(envelope.message).undeliverable += 1
+  }
+}
+
+fn Cluster.tick(edit self, id: NodeId, source: Input) {
+  edit node = @nodes[id] else return
+  var outbox = Outbox {}
+  node.on_tick(@now, source, edit outbox)
+  @totals.nodes[id].peak = max(@totals.nodes[id].peak, node.storage.peak)
+  @dispatch(id, outbox)
 }
 
 fn Cluster.dispatch(edit self, from: NodeId, take outbox: Outbox) {
   for (to, message) in take outbox.messages {
     envelope = Envelope { from, to, message }
     @totals.count_records_sent(envelope)
-    edit traffic = if envelope.message is :batch(_) { @totals.batches } else { @totals.control }
+    edit traffic = @totals.traffic_of(envelope.message)
     traffic.count(@network.send(@now, envelope))
   }
 
@@ -108,12 +152,13 @@ fn Cluster.dispatch(edit self, from: NodeId, take outbox: Outbox) {
   }
 }
 
-// Fetches the pieces from their owners. The leader's news may be old, so an owner may no longer
-// have its piece, and then the sort has to go on.
+// Fetches the pieces from their owners. The leader's news may be old, so an owner may have
+// crashed or lost its piece since, and then the sort has to go on.
 fn Cluster.collect(self, pieces: [Piece]) -> List<SortedPiece>? {
   var collected = List<SortedPiece>()
   for piece in pieces {
-    records = try @nodes[piece.owner].finished_piece(piece.interval)
+    if @is_cut_off(piece.owner) { return none }
+    records = try @nodes[piece.owner]?.finished_piece(piece.interval)
     if not records.is_empty() { collected.push(SortedPiece { owner: piece.owner, records }) }
   }
 

@@ -1,3 +1,5 @@
+import ./outages { Outage }
+
 const perfect = Conditions { loss: 0, duplication: 0, max_delay: 1 }
 const rough = Conditions { loss: 20, duplication: 20, max_delay: 5 }
 
@@ -38,7 +40,10 @@ fn checked_sort(lines: [Text], run_size: input.RunSize, setup: Setup) -> Outcome
 
   // Every batch is accounted for.
   expect totals.batches.sent + totals.batches.duplicated
-    == totals.batches.lost + totals.receipts.values().sum() + totals.batches_in_flight
+    == totals.batches.lost
+      + totals.batches.undeliverable
+      + totals.receipts.values().sum()
+      + totals.batches_in_flight
   outcome
 }
 
@@ -72,7 +77,7 @@ test "the sort finishes with no room to spare, and is refused with less" {
   setup = Setup { ..setup_of([105, 5, 35, 175]), sample_size: each(0, 3, 100) }
   shape = each(Shape.all)
   _ = checked_sort(lines_of(shape, 300), 5, setup)
-  expect checked_sort(lines_of(shape, 301), 5, setup) fails NoRoom { room: 300 }
+  expect checked_sort(lines_of(shape, 301), 5, setup) fails :too_little_room(300)
 }
 
 test "one node will do, and so will no records" {
@@ -85,4 +90,106 @@ test "a seed repeats its run" {
   setup = setup_of([100, 150])
   expect checked_sort(lines, 5, setup) == checked_sort(lines, 5, setup)
   expect checked_sort(lines, 5, setup) != checked_sort(lines, 5, Setup { ..setup, seed: 2 })
+}
+
+fn crashing(capacities: Capacities, crashes: [Outage]) -> Setup {
+  Setup { ..setup_of(capacities), outages: Schedule { crashes } }
+}
+
+test "a crashed receiver's interval is divided among the others" {
+  node = each(0, 1, 2)  // Node 0 is the leader.
+  setup = crashing([420, 420, 420], [Outage { node, from: 60, until: none }])
+  outcome = checked_sort(lines_of(each(Shape.all), 600), 2, setup)
+  expect outcome.totals.nodes[node].records_received > 0 and outcome.held_by(node) == 0
+  expect [0, 1, 2].all(id => id == node or outcome.held_by(id) > 250)
+  expect outcome.totals.batches.undeliverable > 0
+}
+
+test "any node may crash at any tick, for good or for a while" {
+  lines = lines_of(:few_keys, 40)
+  node = each(0, 1, 2)
+  length: Size? = each(none, 1, 50)
+  for from in 0..checked_sort(lines, 2, setup_of([22, 30, 22])).ticks {
+    crash = Outage { node, from, until: length.map(ticks => from + ticks) }
+    _ = checked_sort(lines, 2, crashing([22, 30, 22], [crash]))
+  }
+}
+
+test "the sort waits for a node whose room it needs, but not for one that's gone" {
+  lines = lines_of(:shuffled, 150)
+  crash = Outage { node: 1, from: 30, until: 900 }
+  expect checked_sort(lines, 2, crashing([100, 100], [crash])).ticks > 900
+  expect checked_sort(
+    lines,
+    2,
+    crashing([100, 100], [Outage { ..crash, until: none }]),
+  ) fails :too_little_room(98)
+  expect checked_sort(
+    [],
+    2,
+    crashing([100], [Outage { node: 0, from: 0, until: none }]),
+  ) fails :no_nodes_left
+}
+
+test "two leaders with plans of their own come to agree" {
+  cut_off = Outage { node: each(0, 1, 2), from: each(0, 20, 60), until: 300 }
+  setup = Setup { ..setup_of([120, 120, 120]), outages: Schedule { cut_offs: [cut_off] } }
+  expect checked_sort(lines_of(:shuffled, 300), 2, setup).totals.plans >= 3
+}
+
+test "the sort finishes on a network that loses nine messages in ten" {
+  terrible = Conditions { loss: 90, duplication: 50, max_delay: 9 }
+  _ = checked_sort(lines_of(each(Shape.all), 100), 5, setup_of([30, 50, 45], terrible))
+}
+
+type Small = Size where it <= 4
+type Tick = Size where it <= 200
+type Loss = network.Loss where it <= 60
+type Delay = nodes.Delay where it <= 12
+type Rooms = List<u8> where 1 <= it.size <= 6
+
+data Fault { is_crash: Bool, node: u8, from: Tick, length: Tick? }
+
+data Trial {
+  shape: Shape,
+  rooms: Rooms,
+  faults: List<Fault>,
+  spare: u8,
+  extra_run_size: Small,
+  sample_size: Small,
+  loss: Loss,
+  duplication: network.Percent,
+  max_delay: Delay,
+  seed: Int,
+}
+
+// The input is sized to fill the survivors, less `spare`, so that most trials are tight.
+test "whatever fails, the sort finishes if the survivors have room" (trial: Trial) {
+  var outages = Schedule {}, lost = Set<Int>()
+  for fault in trial.faults {
+    node = fault.node % trial.rooms.size
+    until = fault.length.map(ticks => fault.from + ticks + 1)
+    if until is none and not lost.has(node) and lost.size + 1 == trial.rooms.size { continue }
+    if until is none { lost.add(node) }
+    edit list = if fault.is_crash { outages.crashes } else { outages.cut_offs }
+    list.push(Outage { node, from: fault.from, until })
+  }
+
+  var room = 0
+  for node, own_room in trial.rooms {
+    if not lost.has(node) { room += own_room }
+  }
+
+  run_size = 1 + trial.extra_run_size
+  _ = checked_sort(lines_of(trial.shape, max(room - trial.spare, 0)), run_size, Setup {
+    capacities: trial.rooms.map(own_room => Size(own_room) + run_size),
+    sample_size: trial.sample_size,
+    conditions: Conditions {
+      loss: trial.loss,
+      duplication: trial.duplication,
+      max_delay: trial.max_delay,
+    },
+    outages,
+    seed: trial.seed,
+  })
 }

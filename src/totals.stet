@@ -1,9 +1,15 @@
 // The transfer totals of a sort.
 import ./network { Envelope, Fate }
+import ./nodes { Message }
 import ./storage { Receipt }
 
 // What became of one kind of message.
-pub data Traffic { sent: Size = 0, lost: Size = 0, duplicated: Size = 0 }
+pub data Traffic {
+  sent: Size = 0,
+  lost: Size = 0,
+  duplicated: Size = 0,
+  undeliverable: Size = 0,  // The receiver was down, or one side was cut off.
+}
 
 // A node's records that go to itself aren't counted as sent or received.
 pub data NodeTotals {
@@ -30,6 +36,10 @@ pub fn Traffic.count(edit self, fate: Fate) {
     :carried => {}
     :duplicated => @duplicated += 1
   }
+}
+
+pub fn Totals.traffic_of(self, message: Message) -> edit Traffic {
+  if message is :batch(_) { @batches } else { @control }
 }
 
 pub fn Totals.count_records_sent(edit self, envelope: Envelope) {

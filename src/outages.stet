@@ -1,0 +1,25 @@
+// When nodes fail, and when they come back.
+import ./dividing { NodeId }
+
+// A node is out from tick `from` until just before tick `until`, or for good if there's none.
+pub data Outage { node: NodeId, from: Size, until: Size? }
+
+// A node that crashes forgets everything. One that's cut off keeps running, but nothing gets to it
+// or from it, so it and the others each take the other side to have crashed.
+pub data Schedule { crashes: List<Outage> = [], cut_offs: List<Outage> = [] }
+
+fn Outage.affects(self, node: NodeId, now: Size) -> Bool {
+  @node == node and @from <= now and not (@until is some(end) and end <= now)
+}
+
+pub fn Schedule.is_down(self, node: NodeId, now: Size) -> Bool {
+  @crashes.any(crash => crash.affects(node, now))
+}
+
+pub fn Schedule.is_cut_off(self, node: NodeId, now: Size) -> Bool {
+  @cut_offs.any(cut_off => cut_off.affects(node, now))
+}
+
+pub fn Schedule.is_gone_for_good(self, node: NodeId, now: Size) -> Bool {
+  (@crashes + @cut_offs).any(outage => outage.affects(node, now) and outage.until is none)
+}
