@@ -26,6 +26,10 @@ pub data SortedPiece { owner: NodeId, records: List<Record> }
 
 pub data Outcome { pieces: List<SortedPiece>, totals: Totals, ticks: Size }
 
+pub fn Outcome.held_by(self, id: NodeId) -> Int {
+  @pieces.sum(piece => if piece.owner == id { piece.records.size } else { 0 })
+}
+
 // Why a sort can never finish. `room` is what the surviving nodes have between them.
 pub type Failure = no_nodes_left | too_little_room(room: Size)
 

@@ -47,10 +47,6 @@ fn checked_sort(lines: [Text], run_size: input.RunSize, setup: Setup) -> Outcome
   outcome
 }
 
-fn Outcome.held_by(self, id: NodeId) -> Int {
-  @pieces.filter(piece => piece.owner == id).sum(piece => piece.records.size)
-}
-
 test "the pieces are in proportion to capacity, even in a flood of one key" {
   outcome = checked_sort(lines_of(each(Shape.all), 3000), 10, setup_of([760, 1510, 2260]))
   expect outcome.totals.plans == 1 and outcome.pieces.size == 3

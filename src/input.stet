@@ -3,7 +3,7 @@ import random
 import ./intervals { Interval }
 import ./records { Rank, Record }
 
-pub type RunSize = Size where it >= 1
+pub type RunSize = Int where it >= 1
 
 // Run 0 is the first `run_size` records, run 1 is the next, and so on. The last may be shorter.
 pub data Input { records: List<Record>, run_size: RunSize }

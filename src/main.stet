@@ -1,24 +1,33 @@
 // The command. It's the only module that reads or prints.
 import cli
 import io
+import ./cluster { Failure }
+import ./input { Input }
+import ./options { Options }
 import ./records
+import ./report
 
-// Sorts lines by the text before their first tab.
-data Options {
-  file: cli.File?,  // the records, one to a line (default: standard input)
+fn explain(failure: Failure, source: Input) -> LogLine {
+  match failure {
+    :no_nodes_left => "no node survives"
+    :too_little_room(room) => "the input has {source.records.size} records, but the surviving nodes have room for {room}, after each sets aside {source.run_size} for a batch"
+  }
 }
 
-Options is cli.Cli { file as "FILE" }
-
 fn main() -> u8 {
-  options = cli.read<Options>("unevensort") catch e { return cli.report(e) }
-  bytes = io.reader_or_stdin(options.file?.path()).read_all() catch e {
+  chosen = cli.read<Options>("unevensort") catch e { return cli.report(e) }
+  bytes = io.reader_or_stdin(chosen.file?.path()).read_all() catch e {
     return io.report(2, "unevensort: {e}")
   }
 
   text = bytes.into_text() else return io.report(2, "unevensort: the input isn't UTF-8")
-  sorted = records.parse(text).sorted()
-  io.with_stdout(add => for record in sorted { add("{record.line()}\n") }) catch e {
+  parsed = records.parse(text)
+  source = Input { run_size: chosen.run_size(parsed.size), records: parsed }
+  outcome = cluster.sort(source, chosen.setup()) catch failure {
+    return io.report(1, "unevensort: {explain(failure, source)}")
+  }
+
+  io.with_stdout(add => report.write(outcome, chosen.show, add)) catch e {
     return io.report(3, "unevensort: the output is incomplete: {e}")
   }
 

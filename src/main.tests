@@ -1,23 +1,94 @@
 // These tests run the real main on a simulated machine.
 import server/scenarios { CommandResult, run_command, write_file }
 
+const fruit = "pear\t1\nfig\t2\npear\t3\napple\t4\npear\t5\npear\t6\npear\t7\nkiwi\t8\n"
+
 fn with_tool(scene: fn()) {
-  scenarios.run(main, autostart: false, files: [("in", "b\t1\na\t2\nb\t0\n")], scene)
+  scenarios.run(main, autostart: false, files: [("in", fruit)], scene)
 }
 
-test "sorts a file or standard input" with scenarios {
+fn refusal(exit_code: u8, message: Str) -> CommandResult {
+  CommandResult { exit_code, stderr: "unevensort: {message}\n" }
+}
+
+test "prints the pieces and the totals" with scenarios {
+  expected = """
+    piece 1: node 0, 2 records, from "apple" (line 4) to "fig" (line 2)
+      apple\t4
+      fig\t2
+    piece 2: node 1, 5 records, from "kiwi" (line 8) to "pear" (line 6)
+      kiwi\t8
+      pear\t1
+      pear\t3
+      pear\t5
+      pear\t6
+    piece 3: node 2, 1 record, from "pear" (line 7) to "pear" (line 7)
+      pear\t7
+
+    node  capacity  peak  output  sent  received
+    0            4     3       2     2         1
+    1            7     5       5     1         3
+    2            3     2       1     2         1
+
+    messages  sent  lost  duplicated  undeliverable
+    batches     24     0           0              0
+    control     53     0           0              0
+
+    batches: 24 stored, 0 trimmed, 0 overflowed, 0 repeated, 0 outdated, 0 still in flight
+    records: 8 sorted, 5 sent, 3 passed within a node
+    finished in 8 ticks, after 1 plan
+
+    """
+
   with_tool(() => {
-    expect run_command("in") == CommandResult { stdout: "a\t2\nb\t1\nb\t0\n" }
-    expect run_command("", input: "y\nx") == CommandResult { stdout: "x\ny\n" }
+    command = "in --nodes 4,7,3 --loss 0 --duplicates 0 --delay 1"
+    expect run_command(command) == CommandResult { stdout: expected }
+    expect run_command("{command} --show summary").stdout.lines()
+      == expected.lines().filter(line => not line.starts_with("  "))
+  })
+}
+
+test "prints just the records, from a file or standard input" with scenarios {
+  with_tool(() => {
+    expect run_command("in --nodes 4,6,4,3 --crash 1@30 --cut-off 0@9..90 --show records").stdout
+      == "apple\t4\nfig\t2\nkiwi\t8\npear\t1\npear\t3\npear\t5\npear\t6\npear\t7\n"
+    expect run_command("--nodes 2,2 --show records", input: "y\nx")
+      == CommandResult { stdout: "x\ny\n" }
+    expect run_command("--nodes 1 --show records", input: "") == CommandResult {}
+  })
+}
+
+test "a sort that can't finish gives no pieces" with scenarios {
+  with_tool(() => {
+    expect run_command("in --nodes 8,8 --crash 1@30") == refusal(
+      1,
+      "the input has 8 records, but the surviving nodes have room for 7, after each sets aside 1 for a batch",
+    )
+    expect run_command("in --nodes 99 --crash 0@3") == refusal(1, "no node survives")
   })
 }
 
 test "refuses input that it can't read" with scenarios {
   with_tool(() => {
-    expect run_command("x")
-      == CommandResult { exit_code: 2, stderr: "unevensort: \"x\": no such file or folder\n" }
+    expect run_command("x --nodes 9") == refusal(2, "\"x\": no such file or folder")
     write_file("binary", [u8(0xff), '\n'])
-    expect run_command("binary")
-      == CommandResult { exit_code: 2, stderr: "unevensort: the input isn't UTF-8\n" }
+    expect run_command("binary --nodes 9") == refusal(2, "the input isn't UTF-8")
   })
+}
+
+table Mistake   | options: Str               | message: Str {
+  no_nodes      | ""                         | "--nodes is needed"
+  empty_node    | "--nodes 9,0"              | "--nodes has to list capacities of 1 or more, as in 400,250,150"
+  large_batch   | "--nodes 9,3 --batch 4"    | "--batch is more than a node can hold"
+  total_loss    | "--nodes 9 --loss 100"     | "--loss must be 0 to 99"
+  early_restart | "--nodes 9 --crash 0@5..5" | "--crash has to be NODE@TICK, or NODE@TICK..LATER_TICK"
+  unknown_node  | "--nodes 9 --cut-off 1@5"  | "an outage names a node that isn't there (they're numbered from 0)"
+}
+
+test "refuses options that make no sense" with scenarios {
+  with_tool(
+    () => for mistake in Mistake.all {
+      expect run_command("in {mistake.options}") == refusal(2, "{mistake.message} (see --help)")
+    }
+  )
 }

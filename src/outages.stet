@@ -4,6 +4,26 @@ import ./dividing { NodeId }
 // A node is out from tick `from` until just before tick `until`, or for good if there's none.
 pub data Outage { node: NodeId, from: Size, until: Size? }
 
+Outage is Shown {
+  fn text(self) -> Text {
+    if @until is some(end) { "{@node}@{@from}..{end}" } else { "{@node}@{@from}" }
+  }
+}
+
+pub Outage is FromText {
+  misfit = "has to be NODE@TICK, or NODE@TICK..LATER_TICK"
+
+  fn read(text: Str) -> Outage? {
+    (node, ticks) = text.cut('@')
+    (from, until) = (try ticks).cut_text("..")
+    outage = Outage { node: try parse_size(node), from: try parse_size(from), until: none }
+    end = try parse_size(until else return outage)
+    if end > outage.from { Outage { ..outage, until: end } } else { none }
+  }
+}
+
+fn parse_size(text: Str) -> Size? { Size.of(try text.parse_digits(10)) }
+
 // A node that crashes forgets everything. One that's cut off keeps running, but nothing gets to it
 // or from it, so it and the others each take the other side to have crashed.
 pub data Schedule { crashes: List<Outage> = [], cut_offs: List<Outage> = [] }

@@ -1,0 +1,75 @@
+// The command line.
+import cli
+import ./cluster { Capacities, Setup }
+import ./input { RunSize }
+import ./network { Conditions, Loss, Percent }
+import ./nodes { Delay }
+import ./outages { Outage, Schedule }
+import ./report { Detail }
+
+// Sorts lines by the text before their first tab, on simulated nodes of uneven capacity.
+pub data Options {
+  file: cli.File?,          // the records, one to a line (default: standard input)
+  nodes: NodeList,          // how many records each node can hold, as in 400,250,150
+  batch: RunSize?,          // how many records a node reads and sorts at a time
+  samples: Size = 100,      // how many keys each node samples
+  loss: Loss = 5,           // the percentage of messages that are lost
+  duplicates: Percent = 5,  // the percentage of the rest that arrive twice
+  delay: Delay = 5,         // the most ticks that a message takes
+  crash: List<Outage>,      // crash a node, as in 2@60, or restart it too, as in 2@60..200
+  cut_off: List<Outage>,    // cut a node off from the others, in the same form
+  seed: Int = 1,            // the same seed repeats a run
+  show: Detail = :all,      // what to print
+}
+  where batch is none or nodes.capacities.all(capacity => capacity >= (batch else 0)),
+    "--batch is more than a node can hold",
+    (crash + cut_off).all(outage => outage.node < nodes.capacities.size),
+    "an outage names a node that isn't there (they're numbered from 0)"
+
+pub Options is cli.Cli {
+  file as "FILE",
+  nodes as "--nodes CAPACITIES",
+  crash as "--crash NODE@TICK",
+  cut_off as "--cut-off NODE@TICK",
+  show as "--show"
+}
+
+pub data NodeList { capacities: Capacities }
+
+NodeList is Shown {
+  fn text(self) -> Text { @capacities.map(capacity => "{capacity}").join(",") }
+}
+
+pub NodeList is FromText {
+  misfit = "has to list capacities of 1 or more, as in 400,250,150"
+
+  fn read(text: Str) -> NodeList? {
+    var capacities = List<Size>()
+    for part in text.split(',') {
+      capacity = try Size.of(try part.parse_digits(10))
+      if capacity == 0 { return none }
+      capacities.push(capacity)
+    }
+
+    NodeList { capacities }
+  }
+}
+
+// By default a run is about what a node reads in one tick, but at most a twentieth of the smallest
+// node, since each node has to set that much aside.
+pub fn Options.run_size(self, record_count: Size) -> RunSize {
+  if @batch is some(size) { return size }
+  capacities = @nodes.capacities
+  one_tick = record_count.ceil_div(capacities.size * cluster.ticks_per_share)
+  max(min(one_tick, (capacities.min() else never) / 20), 1)
+}
+
+pub fn Options.setup(self) -> Setup {
+  Setup {
+    capacities: @nodes.capacities,
+    sample_size: @samples,
+    conditions: Conditions { loss: @loss, duplication: @duplicates, max_delay: @delay },
+    outages: Schedule { crashes: @crash, cut_offs: @cut_off },
+    seed: @seed,
+  }
+}

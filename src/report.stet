@@ -1,0 +1,81 @@
+// The text that the command prints.
+import io
+import printf
+import unicode
+import ./cluster { Outcome, SortedPiece }
+import ./records { Record }
+import ./storage { Receipt }
+import ./totals { Totals, Traffic }
+
+pub type Detail = all | summary | records
+
+pub fn write(outcome: Outcome, detail: Detail, add: fn([u8]) fails io.Error) {
+  for index, piece in outcome.pieces {
+    if detail is not :records { add(heading(index + 1, piece)) }
+    if detail is :summary { continue }
+    indent = if detail is :all { "  " } else { "" }
+    for record in piece.records { add("{indent}{record.line()}\n") }
+  }
+
+  if detail is :records { return }
+  if not outcome.pieces.is_empty() { add("\n") }
+  add("{node_table(outcome)}\n{traffic_table(outcome.totals)}\n{closing_lines(outcome)}")
+}
+
+// The line number shows where a flood of one key was divided.
+fn describe(record: Record) -> Text {
+  "\"{printf.replace_control_chars(record.rank.key)}\" (line {record.rank.position + 1})"
+}
+
+fn heading(number: Size, piece: SortedPiece) -> Text {
+  count = piece.records.size
+  span = "from {describe(piece.records[0])} to {describe(piece.records[count - 1])}"
+  "piece {number}: node {piece.owner}, {count.with_noun("record")}, {span}\n"
+}
+
+fn number_table(titles: List<Text>, rows: [(Text, List<Int>)]) -> Text {
+  var cells: List<List<Text>> = [titles]
+  for (name, numbers) in rows {
+    cells.push([name] + numbers.map(number => number.with_commas()))
+  }
+
+  unicode.format_table(
+    cells,
+    [unicode.Align.left] + List.filled(titles.size - 1, unicode.Align.right),
+  )
+}
+
+fn node_table(outcome: Outcome) -> Text {
+  var rows = List<(Text, List<Int>)>()
+  for id, node in outcome.totals.nodes {
+    held = outcome.held_by(id)
+    rows.push(("{id}", [node.capacity, node.peak, held, node.records_sent, node.records_received]))
+  }
+
+  number_table(["node", "capacity", "peak", "output", "sent", "received"], rows)
+}
+
+fn traffic_row(name: Str, traffic: Traffic) -> (Text, List<Int>) {
+  (name, [traffic.sent, traffic.lost, traffic.duplicated, traffic.undeliverable])
+}
+
+fn traffic_table(totals: Totals) -> Text {
+  number_table(
+    ["messages", "sent", "lost", "duplicated", "undeliverable"],
+    [traffic_row("batches", totals.batches), traffic_row("control", totals.control)],
+  )
+}
+
+fn closing_lines(outcome: Outcome) -> Text {
+  counts = outcome.totals
+  receipts =
+    Receipt.all.map(receipt => "{counts.batches_that_were(receipt).with_commas()} {receipt.name}")
+  sorted = outcome.pieces.sum(piece => piece.records.size)
+  sent = counts.nodes.sum(node => node.records_sent)
+  """
+    batches: {receipts.join(", ")}, {counts.batches_in_flight.with_commas()} still in flight
+    records: {sorted.with_commas()} sorted, {sent.with_commas()} sent, {counts.local_records.with_commas()} passed within a node
+    finished in {outcome.ticks.with_noun("tick")}, after {counts.plans.with_noun("plan")}
+
+    """
+}
