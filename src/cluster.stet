@@ -5,7 +5,7 @@ import ./input { Input }
 import ./network { Conditions, Envelope, Network }
 import ./nodes { Config, Node, Outbox }
 import ./outages { Schedule }
-import ./plans { Job }
+import ./plans { Job, Plan }
 import ./records { Record }
 import ./totals { NodeTotals, Totals }
 
@@ -24,7 +24,16 @@ pub data Setup {
 
 pub data SortedPiece { owner: NodeId, records: List<Record> }
 
-pub data Outcome { pieces: List<SortedPiece>, totals: Totals, ticks: Size }
+pub type Action = crashed | restarted | overflowed | announced(Frozen<Plan>)
+
+pub data Milestone { tick: Size, node: NodeId, action: Action }
+
+pub data Outcome {
+  pieces: List<SortedPiece>,
+  totals: Totals,
+  timeline: List<Milestone>,
+  ticks: Size,
+}
 
 pub fn Outcome.held_by(self, id: NodeId) -> Int {
   @pieces.sum(piece => if piece.owner == id { piece.records.size } else { 0 })
@@ -40,6 +49,7 @@ type Cluster {
   nodes: List<Node?>,  // A node is none while it's down.
   network: Network,
   totals: Totals,
+  timeline: List<Milestone> = [],
   now: Size = 0,
   pieces: List<SortedPiece>? = none,
 }
@@ -65,7 +75,7 @@ pub fn sort(source: Input, setup: Setup) -> Outcome {
   }
 
   totals = Totals { ..cluster.totals, batches_in_flight: cluster.network.batches_in_flight() }
-  Outcome { pieces, totals, ticks: cluster.now }
+  Outcome { pieces, totals, timeline: cluster.timeline, ticks: cluster.now }
 }
 
 // The nodes can't tell a lost peer from a slow one, and would wait for it forever. So it's the
@@ -108,10 +118,16 @@ fn Cluster.step(edit self, source: Input) {
   @now += 1
 }
 
+fn Cluster.note(edit self, node: NodeId, take action: Action) {
+  @timeline.push(Milestone { tick: @now, node, action })
+}
+
 fn Cluster.start_or_stop(edit self, id: NodeId, source: Input) {
   if @setup.outages.is_down(id, @now) {
+    if @now == 0 or @nodes[id] is not none { @note(id, :crashed) }
     @nodes[id] = none
   } else if @nodes[id] is none {
+    if @now > 0 { @note(id, :restarted) }
     @nodes[id] = Node(id, @setup.capacities[id], @config, source, random.new(@rng.next()), @now)
   }
 }
@@ -149,8 +165,14 @@ fn Cluster.dispatch(edit self, from: NodeId, take outbox: Outbox) {
 
   for event in outbox.events {
     match event {
-      :announced(_) => @totals.plans += 1
-      :received(receipt) => @totals.receipts.increment(receipt)
+      :announced(plan) => {
+        @totals.plans += 1
+        @note(from, :announced(plan))
+      }
+      :received(receipt) => {
+        @totals.receipts.increment(receipt)
+        if receipt is :overflowed { @note(from, :overflowed) }
+      }
       :finished(pieces) => if @pieces is none { @pieces = @collect(pieces) }
     }
   }

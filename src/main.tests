@@ -48,6 +48,37 @@ test "prints the pieces and the totals" with scenarios {
   })
 }
 
+test "the timeline shows each plan, and what led to it" with scenarios {
+  expected = """
+    tick 0: node 0 crashes
+    tick 9: node 1 announces plan 1: node 1
+    tick 17: node 1 overflows, and gives up the top of an interval
+    tick 18: node 1 announces plan 2: node 1 | "pear" (line 5) | node 1
+    tick 22: node 1 overflows, and gives up the top of an interval
+    tick 23: node 1 overflows, and gives up the top of an interval
+    tick 70: node 0 restarts
+    tick 72: node 0 announces plan 3: node 1 | "pear" (line 5) | node 1 | "pear" (line 6) | node 0
+    batches: 21 stored, 0 trimmed, 3 overflowed, 0 repeated, 0 outdated, 0 still in flight
+    records: 8 sorted, 1 sent, 12 passed within a node
+    finished in 79 ticks, after 3 plans
+
+    """
+
+  network = "--loss 0 --duplicates 0 --delay 1"
+  with_tool(() => {
+    expect run_command("in --nodes 4,7 --samples 0 --crash 0@0..70 {network} --show timeline")
+      == CommandResult { stdout: expected }
+  })
+}
+
+test "the timeline shows a stretch that nobody has room for" with scenarios {
+  with_tool(() => {
+    timeline = run_command("in --nodes 5,5 --crash 1@20..300 --show timeline").stdout
+    expect timeline.lines()[2]
+      == `tick 65: node 0 announces plan 2: node 0 | "pear" (line 3) | nobody`
+  })
+}
+
 test "prints just the records, from a file or standard input" with scenarios {
   with_tool(() => {
     expect run_command("in --nodes 4,6,4,3 --crash 1@30 --cut-off 0@9..90 --show records").stdout

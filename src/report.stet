@@ -2,14 +2,21 @@
 import io
 import printf
 import unicode
-import ./cluster { Outcome, SortedPiece }
-import ./records { Record }
+import ./cluster { Milestone, Outcome, SortedPiece }
+import ./plans { Plan }
+import ./records { Rank }
 import ./storage { Receipt }
 import ./totals { Totals, Traffic }
+import ./intervals
 
-pub type Detail = all | summary | records
+pub type Detail = all | summary | records | timeline
 
 pub fn write(outcome: Outcome, detail: Detail, add: fn([u8]) fails io.Error) {
+  if detail is :timeline {
+    for milestone in outcome.timeline { add(timeline_line(milestone)) }
+    return add(closing_lines(outcome))
+  }
+
   for index, piece in outcome.pieces {
     if detail is not :records { add(heading(index + 1, piece)) }
     if detail is :summary { continue }
@@ -23,14 +30,39 @@ pub fn write(outcome: Outcome, detail: Detail, add: fn([u8]) fails io.Error) {
 }
 
 // The line number shows where a flood of one key was divided.
-fn describe(record: Record) -> Text {
-  "\"{printf.replace_control_chars(record.rank.key)}\" (line {record.rank.position + 1})"
+fn describe(rank: Rank) -> Text {
+  "\"{printf.replace_control_chars(rank.key)}\" (line {rank.position + 1})"
 }
 
 fn heading(number: Size, piece: SortedPiece) -> Text {
   count = piece.records.size
-  span = "from {describe(piece.records[0])} to {describe(piece.records[count - 1])}"
+  span = "from {describe(piece.records[0].rank)} to {describe(piece.records[count - 1].rank)}"
   "piece {number}: node {piece.owner}, {count.with_noun("record")}, {span}\n"
+}
+
+// Lists the owners in order, with the dividing points between them.
+fn outline(plan: Plan) -> Text {
+  var parts = List<Text>(), reached: Rank? = intervals.everything.start
+  for piece in plan.pieces {
+    if reached != piece.interval.start { parts += ["nobody", describe(piece.interval.start)] }
+    parts.push("node {piece.owner}")
+    reached = piece.interval.end
+    if reached is some(end) { parts.push(describe(end)) }
+  }
+
+  if reached is not none { parts.push("nobody") }
+  parts.join(" | ")
+}
+
+fn timeline_line(milestone: Milestone) -> Text {
+  action = match milestone.action {
+    :crashed => "crashes"
+    :restarted => "restarts"
+    :overflowed => "overflows, and gives up the top of an interval"
+    :announced(plan) => "announces plan {plan.version.number}: {outline(plan)}"
+  }
+
+  "tick {milestone.tick}: node {milestone.node} {action}\n"
 }
 
 fn number_table(titles: List<Text>, rows: [(Text, List<Int>)]) -> Text {
