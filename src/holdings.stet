@@ -37,6 +37,16 @@ pub fn Holding.new(interval: Interval, run_count: Size) -> Holding {
 
 pub fn Holding.is_complete(self) -> Bool { @missing_count == 0 }
 
+pub proof fn complete_holding_is_sorted_input(holding: Holding, source: Input) {
+  require source.is_numbered(), holding.is_true_to(source)
+  require holding.missing.size == source.run_count(), holding.is_complete()
+  claim holding.records.is_sorted()
+  claim is_permutation(
+    holding.records,
+    source.records.filter(record => holding.interval.has(record.rank)),
+  )
+}
+
 // A batch that was cut for a wider interval will do. One that covers only a part won't, since its
 // run would then count as heard while some of its records were still missing.
 pub fn Holding.wants(self, batch: Batch) -> Bool {

@@ -17,6 +17,20 @@ pub data Batch { run: Size, interval: Interval, records: List<Record> }
 
 pub spec fn Input.run_of(self, record: Record) -> Int { record.rank.position / @run_size }
 
+// True if each record knows its own position, as those from `records.parse` do.
+pub spec fn Input.is_numbered(self) -> Bool {
+  every position, record in @records { record.rank.position == position }
+}
+
+pub spec fn Run.is_true_to(self, source: Input) -> Bool {
+  every record: Record {
+    @records.count_of(record)
+      == if source.run_of(record) == @number { source.records.count_of(record) } else { 0 }
+  }
+}
+
+// True if the batch has just the input's records that are in its run and in its interval, each as
+// often as the input has it.
 pub spec fn Batch.is_true_to(self, source: Input) -> Bool {
   every record: Record {
     @records.count_of(record)
@@ -37,6 +51,7 @@ fn Input.stored_run(self, number: Size) -> [Record] {
 pub fn Input.read_run(self, number: Size) -> Run {
   require number < @run_count()
   claim result.number == number and is_permutation(result.records, @stored_run(number))
+  claim if @is_numbered() { result.is_true_to(self) }
 
   Run { number, records: @stored_run(number).sorted() }
 }
@@ -45,6 +60,10 @@ pub fn Run.batch_for(self, interval: Interval) -> Batch {
   require not interval.is_empty()
   claim result.run == @number and result.interval == interval
   claim result.records == @records.filter(record => interval.has(record.rank))
+  claim result.records.is_sorted()
+  claim every source: Input {
+    if @is_true_to(source) { result.is_true_to(source) }
+  }
 
   first = @records.partition_point(record => record.rank < interval.start)
   end = @records.partition_point(record => interval.ends_after(record.rank))

@@ -16,6 +16,14 @@ pub type Event = announced(Frozen<Plan>) | received(Receipt) | finished(List<Pie
 
 pub data Outbox { messages: List<(NodeId, Message)> = [], events: List<Event> = [] }
 
+spec fn Message.is_true_to(self, source: Input) -> Bool {
+  if self is :batch(batch) { batch.is_true_to(source) } else { true }
+}
+
+spec fn Outbox.is_true_to(self, source: Input) -> Bool {
+  every sent in @messages { sent.1.is_true_to(source) }
+}
+
 // The longest that a message can take, in ticks.
 pub type Delay = u16 where it >= 1
 
@@ -52,7 +60,7 @@ pub fn Node.new(
   take rng: random.Rng,
   now: Size,
 ) -> Node {
-  claim result.storage.capacity == capacity
+  claim result.storage.capacity == capacity and result.storage.is_true_to(source)
 
   everyone = List.filled_by(config.job.node_count, node => Size(node))
   sample = source.sample(runs_of(id, everyone, config.job, source), config.sample_size, edit rng)
@@ -72,6 +80,9 @@ fn runs_of(id: NodeId, readers: [NodeId], job: Job, source: Input) -> List<Size>
 fn Node.version(self) -> Version { @plan?.version else plans.no_version }
 
 pub fn Node.on_tick(edit self, now: Size, source: Input, edit outbox: Outbox) {
+  claim if (old @storage).is_true_to(source) { @storage.is_true_to(source) }
+  claim if source.is_numbered() and (old outbox).is_true_to(source) { outbox.is_true_to(source) }
+
   if now % @config.heartbeat() == 0 {
     @send_status(now, edit outbox)
     if @peers.leader(now) == @id { @lead(now, source, edit outbox) }
@@ -81,6 +92,13 @@ pub fn Node.on_tick(edit self, now: Size, source: Input, edit outbox: Outbox) {
 }
 
 pub fn Node.on_message(edit self, now: Size, message: Message, source: Input, edit outbox: Outbox) {
+  // No status or plan, however stale or wrong, can spoil what a node holds.
+  claim if (old @storage).is_true_to(source) and message.is_true_to(source) {
+    @storage.is_true_to(source)
+  }
+
+  claim if (old outbox).is_true_to(source) { outbox.is_true_to(source) }
+
   match message {
     :status(status) => @hear(now, status, edit outbox)
     :plan(plan) => if plan.version > @version() { @follow(plan, source) }
@@ -157,9 +175,16 @@ fn Node.follow(edit self, plan: Frozen<Plan>, source: Input) {
 // A receiver keeps asking for a batch until it has it, so there are no acknowledgments, and a
 // sender keeps nothing. It reads the run again.
 fn Node.send_batches(edit self, now: Size, source: Input, edit outbox: Outbox) {
+  claim @storage.holdings == old @storage.holdings
+  claim if source.is_numbered() and (old outbox).is_true_to(source) { outbox.is_true_to(source) }
+
   statuses = @peers.living(now)
   var runs_read = 0
   for _ in 0..@duties.size {
+    invariant if source.is_numbered() and (old outbox).is_true_to(source) {
+      outbox.is_true_to(source)
+    }
+
     if runs_read == @config.runs_per_tick { return }
     edit duty = @duties[@next_duty]
     @next_duty = (@next_duty + 1) % @duties.size
@@ -169,6 +194,10 @@ fn Node.send_batches(edit self, now: Size, source: Input, edit outbox: Outbox) {
 
     run = @storage.read_run(source, duty.run)
     for request in requests {
+      invariant if source.is_numbered() and (old outbox).is_true_to(source) {
+        outbox.is_true_to(source)
+      }
+
       outbox.messages.push((request.owner, :batch(run.batch_for(request.interval))))
     }
 

@@ -11,6 +11,7 @@ pub type Storage {
 }
   claim @holdings.sum(holding => holding.records.size) <= @room <= @capacity
   claim @peak <= @capacity
+  claim every method { @capacity == old @capacity and @peak >= old @peak }
 
 // What became of a batch.
 pub type Receipt =
@@ -22,19 +23,20 @@ pub type Receipt =
 
 pub fn Storage.new(capacity: Size, run_size: Size) -> Storage {
   require run_size <= capacity
-  claim result.capacity == capacity
+  claim result.capacity == capacity and result.holdings.is_empty()
 
   Storage { capacity, room: capacity - run_size }
 }
 
 pub fn Storage.kept(self) -> Size { @holdings.sum(holding => holding.records.size) }
 
-spec fn Storage.is_true_to(self, source: Input) -> Bool {
+pub spec fn Storage.is_true_to(self, source: Input) -> Bool {
   every holding in @holdings { holding.is_true_to(source) }
 }
 
 pub fn Storage.read_run(edit self, source: Input, number: Size) -> Run {
   require source.run_size <= @capacity - @room
+  claim if source.is_numbered() { result.is_true_to(source) }
   claim @kept() + result.records.size <= @peak
 
   run = source.read_run(number)
