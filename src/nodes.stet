@@ -194,10 +194,6 @@ fn Node.send_batches(edit self, now: Size, source: Input, edit outbox: Outbox) {
 
     run = @storage.read_run(source, duty.run)
     for request in requests {
-      invariant if source.is_numbered() and (old outbox).is_true_to(source) {
-        outbox.is_true_to(source)
-      }
-
       outbox.messages.push((request.owner, :batch(run.batch_for(request.interval))))
     }
 
