@@ -150,7 +150,7 @@ data Trial {
   shape: Shape,
   rooms: Rooms,
   faults: List<Fault>,
-  spare: u8,
+  spare_percent: network.Percent?,
   extra_run_size: Small,
   sample_size: Small,
   loss: Loss,
@@ -159,7 +159,7 @@ data Trial {
   seed: Int,
 }
 
-// The input is sized to fill the survivors, less `spare`, so that most trials are tight.
+// The input fills the survivors exactly, unless the trial leaves some of their room spare.
 test "whatever fails, the sort finishes if the survivors have room" (trial: Trial) {
   var outages = Schedule {}, lost = Set<Int>()
   for fault in trial.faults {
@@ -176,8 +176,9 @@ test "whatever fails, the sort finishes if the survivors have room" (trial: Tria
     if not lost.has(node) { room += own_room }
   }
 
+  count = room - room * (trial.spare_percent else 0) / 100
   run_size = 1 + trial.extra_run_size
-  _ = checked_sort(lines_of(trial.shape, max(room - trial.spare, 0)), run_size, Setup {
+  _ = checked_sort(lines_of(trial.shape, count), run_size, Setup {
     capacities: trial.rooms.map(own_room => Size(own_room) + run_size),
     sample_size: trial.sample_size,
     conditions: Conditions {

@@ -3,11 +3,11 @@ import io
 import printf
 import unicode
 import ./cluster { Milestone, Outcome, SortedPiece }
+import ./intervals
 import ./plans { Plan }
 import ./records { Rank }
 import ./storage { Receipt }
 import ./totals { Totals, Traffic }
-import ./intervals
 
 pub type Detail = all | summary | records | timeline
 
