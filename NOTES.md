@@ -18,3 +18,20 @@
 5. A flood of identical keys can be divided among several nodes.
 6. If the nodes that survive have room for the input, the sort finishes. If they don't, it says so
    and gives no pieces.
+
+## Other rules
+- The input has to be UTF-8. Keys are compared byte by byte, so "10" comes before "9". A line with no
+  tab is all key, a blank line is a record, and a carriage return is kept as part of its line.
+- Each node sets aside one batch's worth of its capacity for the records in hand, and the rest is its
+  room. The default batch is a hundredth of a node's share of the input, but at most a twentieth of
+  the smallest node, and at least one record.
+- A node that crashes forgets everything, including finished pieces. One that's cut off keeps running,
+  but its pieces can't be collected until it's back.
+- An outage with no end is for good. The sort is refused on the tick that such outages leave too
+  little room, but it waits for a node that's due back, however long that takes.
+- An outage that's set for after the sort has finished never happens.
+- A node is presumed to have crashed after a silence of eight times `--delay`. Each time that turns
+  out to be wrong, or the node comes back, the wait for that node doubles.
+- A node may own several pieces, or none. Pieces with no records aren't listed.
+- A node that overflowed may be given part of that interval back, but only after it has finished
+  the part that it kept and still has room.
