@@ -7,6 +7,7 @@ import ./nodes { Config, Node, Outbox }
 import ./outages { Schedule }
 import ./plans { Job, Plan }
 import ./records { Record }
+import ./storage
 import ./totals { NodeTotals, Totals }
 
 // Whatever the input's size, a node reads its share in this many ticks at most.
@@ -58,8 +59,12 @@ type Cluster {
 pub fn sort(source: Input, setup: Setup) -> Outcome {
   require setup.capacities.all(capacity => capacity >= source.run_size)
   claim if succeeds {
-    result.pieces.flat_map(piece => piece.records) == source.records.sorted()
+    result.pieces.flat_map(piece => piece.records) == source.contents().sorted()
   }
+
+  // A node gets records from the input only through its storage, apart from its one sample of keys.
+  claim never uses input.Input.stored_run except [storage.Storage.read_run, input.Input.sample]
+  claim never uses input.Input.sample except [Node.new]
 
   var cluster = Cluster(source, setup)
   while cluster.pieces is none {
@@ -70,7 +75,7 @@ pub fn sort(source: Input, setup: Setup) -> Outcome {
   pieces = take cluster.pieces else never
 
   // No node could afford this check, but the simulation can.
-  if pieces.flat_map(piece => piece.records) != source.records.sorted() {
+  if pieces.flat_map(piece => piece.records) != source.sorted() {
     panic("the pieces aren't the sorted input")
   }
 
@@ -89,13 +94,13 @@ fn hopeless(source: Input, setup: Setup, now: Size) -> Failure? {
   }
 
   if survivors == 0 { return :no_nodes_left }
-  if room < source.records.size { :too_little_room(Size(room)) } else { none }
+  if room < source.record_count() { :too_little_room(Size(room)) } else { none }
 }
 
 fn Cluster.new(source: Input, setup: Setup) -> Cluster {
   node_count = setup.capacities.size
   config = Config {
-    job: Job { node_count, record_count: source.records.size },
+    job: Job { node_count, record_count: source.record_count() },
     sample_size: setup.sample_size,
     runs_per_tick: source.run_count().ceil_div(node_count * ticks_per_share),
     max_delay: setup.conditions.max_delay,

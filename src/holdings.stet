@@ -19,7 +19,7 @@ pub spec fn Holding.is_true_to(self, source: Input) -> Bool {
   every record: Record {
     @records.count_of(record)
       == if @interval.has(record.rank) and @has_heard(source.run_of(record)) {
-        source.records.count_of(record)
+        source.contents().count_of(record)
       } else {
         0
       }
@@ -38,12 +38,12 @@ pub fn Holding.new(interval: Interval, run_count: Size) -> Holding {
 pub fn Holding.is_complete(self) -> Bool { @missing_count == 0 }
 
 pub proof fn complete_holding_is_sorted_input(holding: Holding, source: Input) {
-  require source.is_numbered(), holding.is_true_to(source)
+  require holding.is_true_to(source)
   require holding.missing.size == source.run_count(), holding.is_complete()
   claim holding.records.is_sorted()
   claim is_permutation(
     holding.records,
-    source.records.filter(record => holding.interval.has(record.rank)),
+    source.contents().filter(record => holding.interval.has(record.rank)),
   )
 }
 

@@ -2,7 +2,7 @@ import ./fixtures { keys_of, rank, records_of, span }
 import ./intervals { everything }
 
 fn batch_of(keys: Str, run: Size, interval: Interval = everything) -> Batch {
-  Input { records: records_of(keys), run_size: 4 }.read_run(run).batch_for(interval)
+  Input(records_of(keys), 4).read_run(run).batch_for(interval)
 }
 
 test "a holding is complete and sorted once every run has arrived, in any order" {

@@ -6,7 +6,9 @@ import ./records { Rank, Record }
 pub type RunSize = Int where it >= 1
 
 // Run 0 is the first `run_size` records, run 1 is the next, and so on. The last may be shorter.
-pub data Input { records: List<Record>, run_size: RunSize }
+// The records are private, so that nobody can take one without reading its run.
+pub type Input { records: List<Record>, pub readonly run_size: RunSize }
+  claim is_numbered(@records)
 
 pub type Run { pub readonly number: Size, pub readonly records: List<Record> }
   claim @records.is_sorted()
@@ -18,9 +20,12 @@ pub data Batch { run: Size, interval: Interval, records: List<Record> }
 pub spec fn Input.run_of(self, record: Record) -> Int { record.rank.position / @run_size }
 
 // True if each record knows its own position, as those from `records.parse` do.
-pub spec fn Input.is_numbered(self) -> Bool {
-  every position, record in @records { record.rank.position == position }
+pub spec fn is_numbered(list: [Record]) -> Bool {
+  every position, record in list { record.rank.position == position }
 }
+
+// The records in their original order, for claims to read.
+pub spec fn Input.contents(self) -> [Record] { @records }
 
 pub spec fn Run.is_true_to(self, source: Input) -> Bool {
   every record: Record {
@@ -42,6 +47,18 @@ pub spec fn Batch.is_true_to(self, source: Input) -> Bool {
   }
 }
 
+pub fn Input.new(take records: List<Record>, run_size: RunSize) -> Input {
+  proved require is_numbered(records)
+  claim result.contents() == records and result.run_size == run_size
+
+  Input { records, run_size }
+}
+
+pub fn Input.record_count(self) -> Size { @records.size }
+
+// The whole answer, which only the simulation can afford.
+pub fn Input.sorted(self) -> List<Record> { @records.sorted() }
+
 pub fn Input.run_count(self) -> Size { @records.size.ceil_div(@run_size) }
 
 fn Input.stored_run(self, number: Size) -> [Record] {
@@ -51,7 +68,7 @@ fn Input.stored_run(self, number: Size) -> [Record] {
 pub fn Input.read_run(self, number: Size) -> Run {
   require number < @run_count()
   claim result.number == number and is_permutation(result.records, @stored_run(number))
-  claim if @is_numbered() { result.is_true_to(self) }
+  claim result.is_true_to(self)
 
   Run { number, records: @stored_run(number).sorted() }
 }
@@ -74,6 +91,7 @@ pub fn Run.batch_for(self, interval: Interval) -> Batch {
 // It draws one from each of that many equal stretches, so that no part of the input is passed over.
 pub fn Input.sample(self, runs: [Size], wanted: Size, edit rng: random.Rng) -> List<Rank> {
   require runs.is_sorted()
+  claim result.size <= wanted
 
   available = runs.sum(run => @stored_run(run).size)
   count = min(wanted, available)

@@ -1,6 +1,6 @@
 import ./fixtures { keys_of, records_of, span }
 
-fn input_of(keys: Str) -> Input { Input { records: records_of(keys), run_size: 4 } }
+fn input_of(keys: Str) -> Input { Input(records_of(keys), 4) }
 
 test "each run is sorted by itself, and the last may be short" {
   input = input_of("dbcazyxwmk")

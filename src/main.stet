@@ -10,7 +10,7 @@ import ./report
 fn explain(failure: Failure, source: Input) -> LogLine {
   match failure {
     :no_nodes_left => "no node survives"
-    :too_little_room(room) => "the input has {source.records.size} records, but the surviving nodes have room for {room}, after each sets aside {source.run_size} for a batch"
+    :too_little_room(room) => "the input has {source.record_count()} records, but the surviving nodes have room for {room}, after each sets aside {source.run_size} for a batch"
   }
 }
 
@@ -22,7 +22,8 @@ fn main() -> u8 {
 
   text = bytes.into_text() else return io.report(2, "unevensort: the input isn't UTF-8")
   parsed = records.parse(text)
-  source = Input { run_size: chosen.run_size(parsed.size), records: parsed }
+  run_size = chosen.run_size(parsed.size)
+  source = Input(parsed, run_size)
   outcome = cluster.sort(source, chosen.setup()) catch failure {
     return io.report(1, "unevensort: {explain(failure, source)}")
   }

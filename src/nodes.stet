@@ -81,7 +81,7 @@ fn Node.version(self) -> Version { @plan?.version else plans.no_version }
 
 pub fn Node.on_tick(edit self, now: Size, source: Input, edit outbox: Outbox) {
   claim if (old @storage).is_true_to(source) { @storage.is_true_to(source) }
-  claim if source.is_numbered() and (old outbox).is_true_to(source) { outbox.is_true_to(source) }
+  claim if (old outbox).is_true_to(source) { outbox.is_true_to(source) }
 
   if now % @config.heartbeat() == 0 {
     @send_status(now, edit outbox)
@@ -176,14 +176,12 @@ fn Node.follow(edit self, plan: Frozen<Plan>, source: Input) {
 // sender keeps nothing. It reads the run again.
 fn Node.send_batches(edit self, now: Size, source: Input, edit outbox: Outbox) {
   claim @storage.holdings == old @storage.holdings
-  claim if source.is_numbered() and (old outbox).is_true_to(source) { outbox.is_true_to(source) }
+  claim if (old outbox).is_true_to(source) { outbox.is_true_to(source) }
 
   statuses = @peers.living(now)
   var runs_read = 0
   for _ in 0..@duties.size {
-    invariant if source.is_numbered() and (old outbox).is_true_to(source) {
-      outbox.is_true_to(source)
-    }
+    invariant if (old outbox).is_true_to(source) { outbox.is_true_to(source) }
 
     if runs_read == @config.runs_per_tick { return }
     edit duty = @duties[@next_duty]

@@ -4,7 +4,7 @@ import ./holdings { Holding }
 import ./intervals { everything }
 
 // Node 0 reads the first run and node 1 the second.
-fn source() -> Input { Input { records: records_of("hfdbgeca"), run_size: 4 } }
+fn source() -> Input { Input(records_of("hfdbgeca"), 4) }
 
 fn node_of(id: NodeId) -> Node {
   job = Job { node_count: 2, record_count: 8 }

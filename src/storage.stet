@@ -36,7 +36,7 @@ pub spec fn Storage.is_true_to(self, source: Input) -> Bool {
 
 pub fn Storage.read_run(edit self, source: Input, number: Size) -> Run {
   require source.run_size <= @capacity - @room
-  claim if source.is_numbered() { result.is_true_to(source) }
+  claim result.is_true_to(source)
   claim @kept() + result.records.size <= @peak
 
   run = source.read_run(number)

@@ -1,7 +1,7 @@
 import ./fixtures { keys_of, rank, records_of, span }
 import ./intervals { everything }
 
-fn source() -> Input { Input { records: records_of("hfdbgeca"), run_size: 4 } }
+fn source() -> Input { Input(records_of("hfdbgeca"), 4) }
 
 fn Storage.deliver(edit self, run: Size, interval: Interval) -> Receipt {
   @receive(source().read_run(run).batch_for(interval))
