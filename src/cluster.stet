@@ -54,6 +54,11 @@ type Cluster {
   now: Size = 0,
   pieces: List<SortedPiece>? = none,
 }
+  claim @nodes.size == @setup.capacities.size and @totals.keeps_within(@setup.capacities)
+  claim every id, slot in @nodes {
+    if slot is some(node) { node.storage.capacity == @setup.capacities[id] }
+  }
+  claim every method { @setup == old @setup }
 
 // Sorts the input. Each node has to be able to hold a run.
 pub fn sort(source: Input, setup: Setup) -> Outcome {
@@ -61,6 +66,8 @@ pub fn sort(source: Input, setup: Setup) -> Outcome {
   claim if succeeds {
     result.pieces.flat_map(piece => piece.records) == source.contents().sorted()
   }
+
+  claim if succeeds { result.totals.keeps_within(setup.capacities) }
 
   // A node gets records from the input only through its storage, apart from its one sample of keys.
   claim never uses input.Input.stored_run except [storage.Storage.read_run, input.Input.sample]
@@ -117,6 +124,11 @@ fn Cluster.new(source: Input, setup: Setup) -> Cluster {
 }
 
 fn Cluster.step(edit self, source: Input) {
+  // A node only crashes between steps, so the totals have each peak before it can be lost.
+  claim every id, slot in @nodes {
+    @totals.nodes[id].peak == max((old @totals).nodes[id].peak, slot?.storage.peak else 0)
+  }
+
   for id in 0..@nodes.size { @start_or_stop(id, source) }
   for envelope in @network.arrivals(@now) { @deliver(envelope, source) }
   for id in 0..@nodes.size { @tick(id, source) }

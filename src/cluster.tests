@@ -1,4 +1,5 @@
 import ./outages { Outage }
+import ./report
 
 const perfect = Conditions { loss: 0, duplication: 0, max_delay: 1 }
 const rough = Conditions { loss: 20, duplication: 20, max_delay: 5 }
@@ -136,6 +137,59 @@ test "two leaders with plans of their own come to agree" {
 test "the sort finishes on a network that loses nine messages in ten" {
   terrible = Conditions { loss: 90, duplication: 50, max_delay: 9 }
   _ = checked_sort(lines_of(each(Shape.all), 100), 5, setup_of([30, 50, 45], terrible))
+}
+
+fn kept_by(node: Node) -> Int { node.storage.holdings.sum(holding => holding.records.size) }
+
+// Replays a sort, and counts each node's records from the outside, without reading any `peak`. A
+// node has a batch in hand as that arrives, and a whole run as it sends a batch of it.
+fn measured_peaks(source: Input, setup: Setup) -> List<Int> {
+  var cluster = Cluster(source, setup), peaks = List.filled(setup.capacities.size, 0)
+  while cluster.pieces is none {
+    for id in 0..peaks.size { cluster.start_or_stop(id, source) }
+    for envelope in cluster.network.arrivals(cluster.now) {
+      kept = cluster.nodes[envelope.to].map(node => kept_by(node)) else 0
+      receipts = cluster.totals.receipts.values().sum()
+      cluster.deliver(envelope, source)
+      if envelope.message is :batch(batch) and cluster.totals.receipts.values().sum() > receipts {
+        peaks[envelope.to] = max(peaks[envelope.to], kept + batch.records.size)
+      }
+    }
+
+    for id in 0..peaks.size {
+      var twin = copy cluster.nodes[id] else continue
+      var outbox = Outbox {}
+      twin.on_tick(cluster.now, source, edit outbox)
+      for (_, message) in outbox.messages {
+        :batch(batch) = message else continue
+        in_hand = min(source.run_size, source.record_count() - batch.run * source.run_size)
+        peaks[id] = max(peaks[id], kept_by(twin) + in_hand)
+      }
+
+      cluster.tick(id, source)
+    }
+
+    cluster.now += 1
+  }
+
+  peaks
+}
+
+fn printed_peaks(outcome: Outcome) -> List<Int> {
+  var printed = List<u8>()
+  report.write(outcome, :summary, text => printed.extend(text))
+  rows = printed.utf8_lossy().lines().map(line => line.words().map(word => copy word))
+  header = rows.find_where(row => row.first() == "node") else never
+  column = rows[header].find("peak") else never
+  rows[header + 1..][..outcome.totals.nodes.size].map(row => row[column].to_int() else never)
+}
+
+test "the printed peak is the most that a node ever held, even before it crashed" {
+  outage = Outage { node: each(0, 2), from: each(25, 60), until: each(none, 70, 300) }
+  outages = each(Schedule {}, Schedule { crashes: [outage] }, Schedule { cut_offs: [outage] })
+  setup = Setup { ..setup_of([150, 7, 400, 210]), sample_size: each(0, 100), outages }
+  source = Input(records.parse(lines_of(:shuffled, 303).join("\n")), 7)
+  expect printed_peaks(sort(source, setup)) == measured_peaks(source, setup)
 }
 
 type Small = Size where it <= 4

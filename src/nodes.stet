@@ -50,6 +50,10 @@ pub type Node {
   next_duty: Size = 0,
   rng: random.Rng,
 }
+  // A node never swaps its storage for a larger one, or for one that has forgotten its peak.
+  claim every method {
+    @storage.capacity == old @storage.capacity and @storage.peak >= old @storage.peak
+  }
 
 // Starts a node with nothing in its memory, whether for the first time or after a crash.
 pub fn Node.new(

@@ -10,7 +10,7 @@ pub type Storage {
   pub readonly peak: Size = 0,  // The most that was ever kept and in hand at once.
 }
   claim @holdings.sum(holding => holding.records.size) <= @room <= @capacity
-  claim @peak <= @capacity
+  claim @holdings.sum(holding => holding.records.size) <= @peak <= @capacity
   claim every method { @capacity == old @capacity and @peak >= old @peak }
 
 // What became of a batch.
@@ -23,7 +23,7 @@ pub type Receipt =
 
 pub fn Storage.new(capacity: Size, run_size: Size) -> Storage {
   require run_size <= capacity
-  claim result.capacity == capacity and result.holdings.is_empty()
+  claim result.capacity == capacity and result.holdings.is_empty() and result.peak == 0
 
   Storage { capacity, room: capacity - run_size }
 }
@@ -37,7 +37,7 @@ pub spec fn Storage.is_true_to(self, source: Input) -> Bool {
 pub fn Storage.read_run(edit self, source: Input, number: Size) -> Run {
   require source.run_size <= @capacity - @room
   claim result.is_true_to(source)
-  claim @kept() + result.records.size <= @peak
+  claim @peak == max(old @peak, @kept() + result.records.size)
 
   run = source.read_run(number)
   @peak = max(@peak, @kept() + run.records.size)
@@ -46,7 +46,7 @@ pub fn Storage.read_run(edit self, source: Input, number: Size) -> Run {
 
 pub fn Storage.receive(edit self, batch: Batch) -> Receipt {
   require batch.records.size <= @capacity - @room
-  claim (old self).kept() + batch.records.size <= @peak
+  claim @peak == max(old @peak, (old self).kept() + batch.records.size)
   claim every source: Input {
     if (old self).is_true_to(source) and batch.is_true_to(source) { @is_true_to(source) }
   }
@@ -75,6 +75,7 @@ fn is_start_on(holding: Holding, interval: Interval) -> Bool {
 
 // Makes `owned` this node's intervals. It keeps what it has gathered for them, and drops the rest.
 pub fn Storage.own(edit self, owned: [Interval], run_count: Size) {
+  claim @peak == old @peak
   claim every source: Input {
     if (old self).is_true_to(source) { @is_true_to(source) }
   }

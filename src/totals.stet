@@ -29,6 +29,13 @@ pub data Totals {
   plans: Size = 0,
 }
 
+// True if the totals give each node's real capacity, and a peak that's within it.
+pub spec fn Totals.keeps_within(self, capacities: [Size]) -> Bool {
+  @nodes.size == capacities.size and every id, node in @nodes {
+    node.capacity == capacities[id] and node.peak <= capacities[id]
+  }
+}
+
 pub fn Traffic.count(edit self, fate: Fate) {
   @sent += 1
   match fate {
