@@ -43,6 +43,23 @@ pub fn Outcome.held_by(self, id: NodeId) -> Int {
 // Why a sort can never finish. `room` is what the surviving nodes have between them.
 pub type Failure = no_nodes_left | too_little_room(room: Size)
 
+// True if the nodes that are never lost for good can hold the input, besides a run each.
+pub spec fn Setup.has_room_for(self, source: Input) -> Bool {
+  ids = range_list(0, @capacities.size)
+  ids.any(id => @outages.survives(id))
+    and ids.sum(id => if @outages.survives(id) { @capacities[id] - source.run_size } else { 0 })
+      >= source.contents().size
+}
+
+// The room in those of the first `count` nodes that haven't been lost for good by `now`.
+pub spec fn Setup.room_at(self, now: Int, source: Input, count: Int) -> Int {
+  require 0 <= count <= @capacities.size
+
+  range_list(0, count).sum(id => {
+    if @outages.survives_to(id, now) { @capacities[id] - source.run_size } else { 0 }
+  })
+}
+
 type Cluster {
   setup: Setup,
   config: Config,
@@ -69,6 +86,12 @@ pub fn sort(source: Input, setup: Setup) -> Outcome {
 
   claim if succeeds { result.totals.keeps_within(setup.capacities) }
 
+  // A sort is only refused if the survivors lack room. That it otherwise ends is only tested.
+  claim if setup.has_room_for(source) { never fails }
+  claim if succeeds {
+    setup.room_at(result.ticks - 1, source, setup.capacities.size) >= source.contents().size
+  }
+
   // A node gets records from the input only through its storage, apart from its one sample of keys.
   claim never uses input.Input.stored_run except [storage.Storage.read_run, input.Input.sample]
   claim never uses input.Input.sample except [Node.new]
@@ -93,8 +116,23 @@ pub fn sort(source: Input, setup: Setup) -> Outcome {
 // The nodes can't tell a lost peer from a slow one, and would wait for it forever. So it's the
 // simulation that gives up, once the nodes that are left can't hold the input.
 fn hopeless(source: Input, setup: Setup, now: Size) -> Failure? {
+  proved require setup.capacities.all(capacity => capacity >= source.run_size)
+  spec is_any_left = any id in 0..setup.capacities.size { setup.outages.survives_to(id, now) }
+  spec room_left = setup.room_at(now, source, setup.capacities.size)
+  claim match result {
+    none => is_any_left and room_left >= source.contents().size
+    :no_nodes_left => not is_any_left
+    :too_little_room(told) => told == room_left and room_left < source.contents().size
+  }
+
+  claim if setup.has_room_for(source) { result is none }
+
   var survivors = 0, room = i128(0)
   for id, capacity in setup.capacities {
+    invariant room == setup.room_at(now, source, id)
+    invariant survivors >= 0
+    invariant (survivors > 0) == any earlier in 0..id { setup.outages.survives_to(earlier, now) }
+
     if setup.outages.is_gone_for_good(id, now) { continue }
     survivors += 1
     room += capacity - source.run_size
@@ -124,6 +162,8 @@ fn Cluster.new(source: Input, setup: Setup) -> Cluster {
 }
 
 fn Cluster.step(edit self, source: Input) {
+  claim @now == old @now + 1
+
   // A node only crashes between steps, so the totals have each peak before it can be lost.
   claim every id, slot in @nodes {
     @totals.nodes[id].peak == max((old @totals).nodes[id].peak, slot?.storage.peak else 0)

@@ -213,6 +213,34 @@ data Trial {
   seed: Int,
 }
 
+type Fate = survives | comes_back | crashes | is_cut_off
+
+type Members = List<(Small, Fate)> where 1 <= it.size <= 5
+
+// Every outage begins at once, so that the sort can't finish ahead of it.
+test "one record more than the survivors can hold is refused" (members: Members) {
+  var outages = Schedule {}, room = 0
+  for node, (own_room, fate) in members {
+    outage = Outage { node, from: 0, until: none }
+    match fate {
+      :survives => {}
+      :comes_back => outages.crashes.push(Outage { ..outage, until: 50 })
+      :crashes => outages.crashes.push(outage)
+      :is_cut_off => outages.cut_offs.push(outage)
+    }
+
+    if fate is :survives | :comes_back { room += own_room }
+  }
+
+  setup = Setup { ..setup_of(members.map(member => member.0 + 2)), outages }
+  if members.all(member => member.1 is :crashes | :is_cut_off) {
+    expect checked_sort(lines_of(:flood, 1), 2, setup) fails :no_nodes_left
+  } else {
+    _ = checked_sort(lines_of(:flood, room), 2, setup)
+    expect checked_sort(lines_of(:flood, room + 1), 2, setup) fails :too_little_room(room)
+  }
+}
+
 // The input fills the survivors exactly, unless the trial leaves some of their room spare.
 test "whatever fails, the sort finishes if the survivors have room" (trial: Trial) {
   var outages = Schedule {}, lost = Set<Int>()

@@ -40,6 +40,25 @@ pub fn Schedule.is_cut_off(self, node: NodeId, now: Size) -> Bool {
   @cut_offs.any(cut_off => cut_off.affects(node, now))
 }
 
+// True if the node never has an outage with no end.
+pub spec fn Schedule.survives(self, node: Int) -> Bool {
+  every outage in @crashes + @cut_offs { outage.node != node or outage.until is not none }
+}
+
+// True if no outage of the node's that has begun by `now` is one with no end.
+pub spec fn Schedule.survives_to(self, node: Int, now: Int) -> Bool {
+  every outage in @crashes + @cut_offs {
+    outage.node != node or outage.until is not none or outage.from > now
+  }
+}
+
 pub fn Schedule.is_gone_for_good(self, node: NodeId, now: Size) -> Bool {
+  claim result == not @survives_to(node, now)
+
+  // Nobody gives up on a node that will be heard from again.
+  claim every later: Size {
+    if result and later >= now { @is_down(node, later) or @is_cut_off(node, later) }
+  }
+
   (@crashes + @cut_offs).any(outage => outage.affects(node, now) and outage.until is none)
 }

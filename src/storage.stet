@@ -11,7 +11,9 @@ pub type Storage {
 }
   claim @holdings.sum(holding => holding.records.size) <= @room <= @capacity
   claim @holdings.sum(holding => holding.records.size) <= @peak <= @capacity
-  claim every method { @capacity == old @capacity and @peak >= old @peak }
+  claim every method {
+    @capacity == old @capacity and @room == old @room and @peak >= old @peak
+  }
 
 // What became of a batch.
 pub type Receipt =
@@ -24,6 +26,7 @@ pub type Receipt =
 pub fn Storage.new(capacity: Size, run_size: Size) -> Storage {
   require run_size <= capacity
   claim result.capacity == capacity and result.holdings.is_empty() and result.peak == 0
+  claim result.room == capacity - run_size
 
   Storage { capacity, room: capacity - run_size }
 }
