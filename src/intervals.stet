@@ -16,6 +16,11 @@ pub fn Interval.has(self, rank: Rank) -> Bool { @start <= rank and @ends_after(r
 
 pub fn Interval.is_empty(self) -> Bool { not @ends_after(@start) }
 
+// True if this interval ends no later than `other` starts.
+pub spec fn Interval.precedes(self, other: Interval) -> Bool {
+  @end is some(end) and end <= other.start
+}
+
 pub fn Interval.covers(self, other: Interval) -> Bool {
   claim if result {
     every rank: Rank {
