@@ -77,6 +77,16 @@ type Cluster {
   }
   claim every method { @setup == old @setup }
 
+// True if every holding and every batch on the way has just the records that it says it has.
+spec fn Cluster.is_true_to(self, source: Input) -> Bool {
+  (every slot in @nodes {
+    if slot is some(node) { node.storage.is_true_to(source) }
+  })
+    and every envelope: Envelope {
+      if @network.carries(envelope) { envelope.message.is_true_to(source) }
+    }
+}
+
 // Sorts the input. Each node has to be able to hold a run.
 pub fn sort(source: Input, setup: Setup) -> Outcome {
   require setup.capacities.all(capacity => capacity >= source.run_size)
@@ -98,6 +108,8 @@ pub fn sort(source: Input, setup: Setup) -> Outcome {
 
   var cluster = Cluster(source, setup)
   while cluster.pieces is none {
+    invariant cluster.is_true_to(source)
+
     if hopeless(source, setup, cluster.now) is some(failure) { fail failure }
     cluster.step(source)
   }
@@ -143,6 +155,8 @@ fn hopeless(source: Input, setup: Setup, now: Size) -> Failure? {
 }
 
 fn Cluster.new(source: Input, setup: Setup) -> Cluster {
+  claim result.is_true_to(source)
+
   node_count = setup.capacities.size
   config = Config {
     job: Job { node_count, record_count: source.record_count() },
@@ -162,7 +176,8 @@ fn Cluster.new(source: Input, setup: Setup) -> Cluster {
 }
 
 fn Cluster.step(edit self, source: Input) {
-  claim @now == old @now + 1
+  proved require @is_true_to(source)
+  claim @is_true_to(source) and @now == old @now + 1
 
   // A node only crashes between steps, so the totals have each peak before it can be lost.
   claim every id, slot in @nodes {
@@ -180,6 +195,9 @@ fn Cluster.note(edit self, node: NodeId, take action: Action) {
 }
 
 fn Cluster.start_or_stop(edit self, id: NodeId, source: Input) {
+  proved require @is_true_to(source)
+  claim @is_true_to(source)
+
   if @setup.outages.is_down(id, @now) {
     if @now == 0 or @nodes[id] is not none { @note(id, :crashed) }
     @nodes[id] = none
@@ -192,6 +210,9 @@ fn Cluster.start_or_stop(edit self, id: NodeId, source: Input) {
 fn Cluster.is_cut_off(self, id: NodeId) -> Bool { @setup.outages.is_cut_off(id, @now) }
 
 fn Cluster.deliver(edit self, envelope: Envelope, source: Input) {
+  proved require @is_true_to(source) and envelope.message.is_true_to(source)
+  claim @is_true_to(source)
+
   is_blocked =
     envelope.from != envelope.to and (@is_cut_off(envelope.from) or @is_cut_off(envelope.to))
   if not is_blocked and edit @nodes[envelope.to] is some(node) {
@@ -205,6 +226,9 @@ fn Cluster.deliver(edit self, envelope: Envelope, source: Input) {
 }
 
 fn Cluster.tick(edit self, id: NodeId, source: Input) {
+  proved require @is_true_to(source)
+  claim @is_true_to(source)
+
   edit node = @nodes[id] else return
   var outbox = Outbox {}
   node.on_tick(@now, source, edit outbox)
@@ -213,6 +237,10 @@ fn Cluster.tick(edit self, id: NodeId, source: Input) {
 }
 
 fn Cluster.dispatch(edit self, from: NodeId, take outbox: Outbox) {
+  claim every source: Input {
+    if (old self).is_true_to(source) and outbox.is_true_to(source) { @is_true_to(source) }
+  }
+
   for (to, message) in take outbox.messages {
     envelope = Envelope { from, to, message }
     @totals.count_records_sent(envelope)
@@ -238,6 +266,13 @@ fn Cluster.dispatch(edit self, from: NodeId, take outbox: Outbox) {
 // Fetches the pieces from their owners. The leader's news may be old, so an owner may have
 // crashed or lost its piece since, and then the sort has to go on.
 fn Cluster.collect(self, pieces: [Piece]) -> List<SortedPiece>? {
+  claim every source: Input {
+    if @is_true_to(source) and result is some(found) {
+      found.flat_map(piece => piece.records)
+        == pieces.flat_map(piece => source.sorted_in(piece.interval))
+    }
+  }
+
   var collected = List<SortedPiece>()
   for piece in pieces {
     if @is_cut_off(piece.owner) { return none }

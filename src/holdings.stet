@@ -45,6 +45,30 @@ pub proof fn complete_holding_is_sorted_input(holding: Holding, source: Input) {
     holding.records,
     source.contents().filter(record => holding.interval.has(record.rank)),
   )
+  claim holding.records == source.sorted_in(holding.interval)
+
+  spec wanted = source.contents().filter(record => holding.interval.has(record.rank))
+  prove is_permutation(holding.records, wanted)
+  permutation_filter(
+    source.contents().sorted(),
+    source.contents(),
+    record => holding.interval.has(record.rank),
+  )
+  prove is_permutation(source.sorted_in(holding.interval), wanted)
+  prove is_permutation(holding.records, source.sorted_in(holding.interval))
+  filter_is_sorted(source.contents().sorted(), holding.interval)
+  permutation_sorted(holding.records, source.sorted_in(holding.interval), (a, b) => a < b)
+}
+
+proof fn filter_is_sorted(list: [Record], interval: Interval) {
+  spec kept = list.filter(record => interval.has(record.rank))
+
+  require list.is_sorted()
+
+  claim kept.is_sorted()
+  claim kept.size == 0 or kept[kept.size - 1] <= list[list.size - 1]
+
+  if list.size > 0 { filter_is_sorted(list[..list.size - 1], interval) }
 }
 
 // A batch that was cut for a wider interval will do. One that covers only a part won't, since its

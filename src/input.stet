@@ -27,6 +27,11 @@ pub spec fn is_numbered(list: [Record]) -> Bool {
 // The records in their original order, for claims to read.
 pub spec fn Input.contents(self) -> [Record] { @records }
 
+// The part of the right answer that lies in `interval`.
+pub spec fn Input.sorted_in(self, interval: Interval) -> [Record] {
+  @records.sorted().filter(record => interval.has(record.rank))
+}
+
 pub spec fn Run.is_true_to(self, source: Input) -> Bool {
   every record: Record {
     @records.count_of(record)

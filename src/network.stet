@@ -18,12 +18,22 @@ pub type Network {
   in_flight: List<List<Envelope>>,  // A ring, with a slot for each tick that's within reach.
 }
 
+pub spec fn Network.carries(self, envelope: Envelope) -> Bool {
+  any slot in @in_flight { slot.has(envelope) }
+}
+
 pub fn Network.new(conditions: Conditions, take rng: random.Rng) -> Network {
+  claim every envelope: Envelope { not result.carries(envelope) }
+
   Network { conditions, rng, in_flight: List.filled(Int(conditions.max_delay) + 1, []) }
 }
 
 // A node's message to itself doesn't cross the network, and always arrives on the next tick.
 pub fn Network.send(edit self, now: Size, take envelope: Envelope) -> Fate {
+  claim every other: Envelope {
+    if @carries(other) { other == envelope or (old self).carries(other) }
+  }
+
   if envelope.from == envelope.to {
     @in_flight[(now + 1) % @in_flight.size].push(envelope)
     return :carried
@@ -43,6 +53,12 @@ fn Network.carry(edit self, now: Size, take envelope: Envelope) {
 
 // Removes and returns what arrives now. It has to be called on every tick, before any `send`.
 pub fn Network.arrivals(edit self, now: Size) -> List<Envelope> {
+  // Nothing arrives that wasn't sent, just as it is.
+  claim every envelope in result { (old self).carries(envelope) }
+  claim every envelope: Envelope {
+    if @carries(envelope) { (old self).carries(envelope) }
+  }
+
   var arrived = replace(edit @in_flight[now % @in_flight.size], [])
   @rng.shuffle(edit arrived)
   arrived

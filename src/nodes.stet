@@ -2,6 +2,7 @@
 // it acts only when its clock ticks or a message arrives.
 import random
 import ./dividing { NodeId, Piece }
+import ./holdings
 import ./input { Batch, Input, RunSize }
 import ./intervals { Interval }
 import ./peers { Peers }
@@ -16,11 +17,11 @@ pub type Event = announced(Frozen<Plan>) | received(Receipt) | finished(List<Pie
 
 pub data Outbox { messages: List<(NodeId, Message)> = [], events: List<Event> = [] }
 
-spec fn Message.is_true_to(self, source: Input) -> Bool {
+pub spec fn Message.is_true_to(self, source: Input) -> Bool {
   if self is :batch(batch) { batch.is_true_to(source) } else { true }
 }
 
-spec fn Outbox.is_true_to(self, source: Input) -> Bool {
+pub spec fn Outbox.is_true_to(self, source: Input) -> Bool {
   every sent in @messages { sent.1.is_true_to(source) }
 }
 
@@ -112,7 +113,19 @@ pub fn Node.on_message(edit self, now: Size, message: Message, source: Input, ed
 
 // Returns this node's records in `interval`, in order, if it has them all.
 pub fn Node.finished_piece(self, interval: Interval) -> [Record]? {
+  claim every source: Input {
+    if @storage.is_true_to(source) and result is some(found) { found == source.sorted_in(interval) }
+  }
+
   holding = try @storage.holdings.first_where(holding => holding.interval == interval)
+  prove every source: Input {
+    if @storage.is_true_to(source) and holding.is_complete() {
+      holding.records == source.sorted_in(interval)
+    }
+  } by {
+    holdings.complete_holding_is_sorted_input(holding, source)
+  }
+
   if holding.is_complete() { holding.records } else { none }
 }
 

@@ -34,7 +34,9 @@ pub fn Storage.new(capacity: Size, run_size: Size) -> Storage {
 pub fn Storage.kept(self) -> Size { @holdings.sum(holding => holding.records.size) }
 
 pub spec fn Storage.is_true_to(self, source: Input) -> Bool {
-  every holding in @holdings { holding.is_true_to(source) }
+  every holding in @holdings {
+    holding.is_true_to(source) and holding.missing.size == source.run_count()
+  }
 }
 
 pub fn Storage.read_run(edit self, source: Input, number: Size) -> Run {
@@ -80,7 +82,7 @@ fn is_start_on(holding: Holding, interval: Interval) -> Bool {
 pub fn Storage.own(edit self, owned: [Interval], run_count: Size) {
   claim @peak == old @peak
   claim every source: Input {
-    if (old self).is_true_to(source) { @is_true_to(source) }
+    if (old self).is_true_to(source) and run_count == source.run_count() { @is_true_to(source) }
   }
 
   @holdings.retain(holding => owned.any(interval => is_start_on(holding, interval)))
