@@ -1,18 +1,12 @@
 // Choosing dividing points from a sample, in proportion to the room that each node has.
-import ./intervals { Interval }
+import ./intervals { Interval, are_in_order }
 import ./records { Rank }
 
 pub type NodeId = Size
 
 pub data Piece { interval: Interval, owner: NodeId }
 
-// True if no piece is empty or runs backward, and each ends no later than the next ones start.
-pub spec fn are_in_order(pieces: [Piece]) -> Bool {
-  every later, piece in pieces {
-    not piece.interval.is_empty()
-      and every earlier in 0..later { pieces[earlier].interval.precedes(piece.interval) }
-  }
-}
+pub spec fn intervals_of(pieces: [Piece]) -> [Interval] { pieces.map(piece => piece.interval) }
 
 // The ranks of some records. They cut the sorted order into stretches of about equal size.
 pub type Sample { ranks: List<Rank>, record_count: Size }
@@ -145,7 +139,7 @@ proof fn stretches_between(
 pub fn Sample.divide(self, gap: Interval, room: [Size]) -> List<Piece> {
   require room.any(spare => spare > 0)
   claim tiles(result, gap)
-  claim if not gap.is_empty() { are_in_order(result) }
+  claim if not gap.is_empty() { are_in_order(intervals_of(result)) }
   claim every piece in result {
     gap.covers(piece.interval) and piece.owner < room.size and room[piece.owner] > 0
   }
@@ -174,7 +168,7 @@ pub fn Sample.divide(self, gap: Interval, room: [Size]) -> List<Piece> {
       })
     }
 
-    invariant if not gap.is_empty() { are_in_order(pieces) }
+    invariant if not gap.is_empty() { are_in_order(intervals_of(pieces)) }
     invariant every piece in pieces {
       gap.covers(piece.interval) and piece.owner < owner and room[piece.owner] > 0
     }

@@ -21,6 +21,24 @@ pub spec fn Interval.precedes(self, other: Interval) -> Bool {
   @end is some(end) and end <= other.start
 }
 
+pub spec fn Interval.is_apart_from(self, other: Interval) -> Bool {
+  @precedes(other) or other.precedes(self)
+}
+
+// True if no interval is empty or runs backward, and each precedes all of the later ones.
+pub spec fn are_in_order(list: [Interval]) -> Bool {
+  every later, interval in list {
+    not interval.is_empty() and every earlier in 0..later { list[earlier].precedes(interval) }
+  }
+}
+
+// True if no interval is empty or runs backward, and no two overlap.
+pub spec fn are_apart(list: [Interval]) -> Bool {
+  every later, interval in list {
+    not interval.is_empty() and every earlier in 0..later { list[earlier].is_apart_from(interval) }
+  }
+}
+
 pub fn Interval.covers(self, other: Interval) -> Bool {
   claim if result {
     every rank: Rank {
@@ -35,8 +53,29 @@ pub fn Interval.covers(self, other: Interval) -> Bool {
 
 // Returns the stretches that lie outside all of `taken`, which are in order and don't overlap.
 pub fn gaps_between(taken: [Interval]) -> List<Interval> {
+  claim if are_in_order(taken) {
+    are_in_order(result) and every gap in result {
+      every other in taken { gap.is_apart_from(other) }
+    }
+  }
+
+  claim every rank: Rank {
+    taken.any(other => other.has(rank)) or result.any(gap => gap.has(rank))
+  }
+
   var gaps = List<Interval>(), start = everything.start
-  for interval in taken {
+  for done, interval in taken {
+    invariant start == if done == 0 { everything.start } else { taken[done - 1].end }
+    invariant if are_in_order(taken) {
+      are_in_order(gaps) and every gap in gaps {
+        gap.end is some(end) and end <= start and every other in taken { gap.is_apart_from(other) }
+      }
+    }
+
+    invariant every rank: Rank {
+      start <= rank or taken.any(other => other.has(rank)) or gaps.any(gap => gap.has(rank))
+    }
+
     if start < interval.start { gaps.push(Interval { start, end: interval.start }) }
     start = interval.end else return gaps
   }

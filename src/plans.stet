@@ -1,7 +1,7 @@
 // The plan that says who owns and who reads what, and how the leader revises it.
-import ./dividing { NodeId, Piece, Sample }
+import ./dividing { NodeId, Piece, Sample, intervals_of }
 import ./holdings { Holding }
-import ./intervals { Interval }
+import ./intervals { Interval, are_apart, are_in_order }
 import ./records { Rank }
 
 // Every node follows the highest version that it has seen. Two leaders may pick the same number,
@@ -56,6 +56,19 @@ pub fn Progress.of(holding: Holding) -> Progress {
 
 pub fn Progress.is_complete(self) -> Bool { @missing_count == 0 }
 
+pub spec fn Status.intervals(self) -> [Interval] { @holdings.map(holding => holding.interval) }
+
+// True if no two holdings overlap, among the nodes that follow the same plan.
+pub spec fn are_consistent(statuses: [Status]) -> Bool {
+  every later, status in statuses {
+    are_apart(status.intervals()) and every earlier in 0..later {
+      statuses[earlier].version != status.version or every theirs in statuses[earlier].holdings {
+        every ours in status.holdings { theirs.interval.is_apart_from(ours.interval) }
+      }
+    }
+  }
+}
+
 // The runs are dealt to the nodes in turn, and an absent node's are dealt again among the readers.
 pub fn reader_of(run: Size, readers: [NodeId], node_count: Size) -> NodeId {
   require not readers.is_empty(), node_count > 0
@@ -79,15 +92,56 @@ fn Status.spare_room(self, sample: Sample) -> Size {
   max(@room - @holdings.sum(holding => holding.expected_count(sample)), 0)
 }
 
+fn pieces_held(statuses: [Status]) -> List<Piece> {
+  spec do_agree = statuses.all(status => status.version == statuses[0].version)
+  claim if do_agree and are_consistent(statuses) { are_apart(intervals_of(result)) }
+
+  var held = List<Piece>()
+  for done, status in statuses {
+    invariant if do_agree and are_consistent(statuses) {
+      are_apart(intervals_of(held)) and every later in done..statuses.size {
+        every holding in statuses[later].holdings {
+          every piece in held { piece.interval.is_apart_from(holding.interval) }
+        }
+      }
+    }
+
+    held.append(status.holdings.map(holding => Piece {
+      interval: holding.interval,
+      owner: status.node,
+    }))
+  }
+
+  held
+}
+
+fn in_order(pieces: [Piece]) -> List<Piece> {
+  claim is_permutation(result, pieces)
+  claim if are_apart(intervals_of(pieces)) { are_in_order(intervals_of(result)) }
+
+  pieces.sorted_by(piece => piece.interval.start)
+}
+
 // Divides the gaps between the `held` pieces, for as long as any node has room to spare.
 fn fill_gaps(held: [Piece], sample: Sample, take spare: List<Size>) -> List<Piece> {
+  claim if are_in_order(intervals_of(held)) { are_apart(intervals_of(held + result)) }
+
   var added = List<Piece>()
-  for gap in intervals.gaps_between(held.map(piece => piece.interval)) {
-    if spare.all(room => room == 0) { break }
-    for piece in sample.divide(gap, spare) {
-      spare[piece.owner] = max(spare[piece.owner] - sample.estimate(piece.interval), 0)
-      added.push(piece)
+  gaps = intervals.gaps_between(held.map(piece => piece.interval))
+  for done, gap in gaps {
+    invariant if are_in_order(intervals_of(held)) {
+      are_in_order(intervals_of(added)) and every piece in added {
+        any earlier in 0..done { gaps[earlier].covers(piece.interval) }
+      }
     }
+
+    if spare.all(room => room == 0) { break }
+    pieces = sample.divide(gap, spare)
+    for piece in pieces {
+      spare[piece.owner] = max(spare[piece.owner] - sample.estimate(piece.interval), 0)
+    }
+
+    added.append(pieces)
   }
 
   added
@@ -98,17 +152,26 @@ fn fill_gaps(held: [Piece], sample: Sample, take spare: List<Size>) -> List<Piec
 // The first plan, an overflow and a crash are all the same case: some interval is held by no living
 // node, and it's divided among those that have room.
 pub fn review(job: Job, current: Plan?, statuses: [Status], leader: NodeId, now: Size) -> Decision {
+  claim if result is :announce(plan) {
+    plan.version > (current?.version else no_version)
+      and plan.version.author == leader
+      and plan.version.made_at == now
+  }
+
+  claim if are_consistent(statuses) {
+    match result {
+      :wait => true
+      :announce(plan) => are_in_order(intervals_of(plan.pieces))
+      :finish(pieces) => are_in_order(intervals_of(pieces))
+    }
+  }
+
   version = current?.version else no_version
 
   // Holdings from different plans could overlap, so the leader waits until the nodes agree.
   if statuses.any(status => status.version != version) { return :wait }
 
-  var held = statuses.flat_map(status => {
-    status.holdings.map(holding => Piece { interval: holding.interval, owner: status.node })
-  })
-
-  held.sort_by(piece => piece.interval.start)
-
+  held = in_order(pieces_held(statuses))
   is_complete = statuses.all(status => status.holdings.all(holding => holding.is_complete()))
   count = statuses.sum(status => status.holdings.sum(holding => holding.count))
   if is_complete and count == job.record_count { return :finish(held) }
@@ -122,7 +185,7 @@ pub fn review(job: Job, current: Plan?, statuses: [Status], leader: NodeId, now:
   if added.is_empty() and current?.readers == readers { return :wait }
   :announce(Plan {
     version: Version { number: version.number + 1, author: leader, made_at: now },
-    pieces: (held + added).sorted_by(piece => piece.interval.start),
+    pieces: in_order(held + added),
     readers,
     sample,
   })
