@@ -1,6 +1,8 @@
 // The plan that says who owns and who reads what, and how the leader revises it.
+import ./coverage { contents_of, count_in }
 import ./dividing { NodeId, Piece, Sample, intervals_of }
 import ./holdings { Holding }
+import ./input { Input }
 import ./intervals { Interval, are_apart, are_in_order }
 import ./records { Rank }
 
@@ -58,6 +60,13 @@ pub fn Progress.is_complete(self) -> Bool { @missing_count == 0 }
 
 pub spec fn Status.intervals(self) -> [Interval] { @holdings.map(holding => holding.interval) }
 
+// True if each complete holding counts just as many records as the input has in its interval.
+pub spec fn Status.counts_truly(self, source: Input) -> Bool {
+  every holding in @holdings {
+    if holding.is_complete() { holding.count == source.sorted_in(holding.interval).size }
+  }
+}
+
 // True if no two holdings overlap, among the nodes that follow the same plan.
 pub spec fn are_consistent(statuses: [Status]) -> Bool {
   every later, status in statuses {
@@ -95,6 +104,11 @@ fn Status.spare_room(self, sample: Sample) -> Size {
 fn pieces_held(statuses: [Status]) -> List<Piece> {
   spec do_agree = statuses.all(status => status.version == statuses[0].version)
   claim if do_agree and are_consistent(statuses) { are_apart(intervals_of(result)) }
+  claim every source: Input {
+    count_in(result, source) == statuses.sum(
+      status => status.holdings.sum(holding => source.sorted_in(holding.interval).size)
+    )
+  }
 
   var held = List<Piece>()
   for done, status in statuses {
@@ -104,6 +118,12 @@ fn pieces_held(statuses: [Status]) -> List<Piece> {
           every piece in held { piece.interval.is_apart_from(holding.interval) }
         }
       }
+    }
+
+    invariant every source: Input {
+      count_in(held, source) == statuses[..done].sum(
+        earlier => earlier.holdings.sum(holding => source.sorted_in(holding.interval).size)
+      )
     }
 
     held.append(status.holdings.map(holding => Piece {
@@ -166,6 +186,16 @@ pub fn review(job: Job, current: Plan?, statuses: [Status], leader: NodeId, now:
     }
   }
 
+  // The finished pieces leave out no record, and repeat none.
+  claim every source: Input {
+    if result is :finish(pieces)
+        and are_consistent(statuses)
+        and statuses.all(status => status.counts_truly(source))
+        and job.record_count == source.contents().size {
+      contents_of(pieces, source) == source.contents().sorted()
+    }
+  }
+
   version = current?.version else no_version
 
   // Holdings from different plans could overlap, so the leader waits until the nodes agree.
@@ -174,7 +204,25 @@ pub fn review(job: Job, current: Plan?, statuses: [Status], leader: NodeId, now:
   held = in_order(pieces_held(statuses))
   is_complete = statuses.all(status => status.holdings.all(holding => holding.is_complete()))
   count = statuses.sum(status => status.holdings.sum(holding => holding.count))
-  if is_complete and count == job.record_count { return :finish(held) }
+  if is_complete and count == job.record_count {
+    prove every source: Input {
+      if are_consistent(statuses)
+          and statuses.all(status => status.counts_truly(source))
+          and count == source.contents().size {
+        contents_of(held, source) == source.contents().sorted()
+      }
+    } by {
+      prove every status in statuses {
+        status.holdings.sum(holding => holding.count)
+          == status.holdings.sum(holding => source.sorted_in(holding.interval).size)
+      }
+
+      prove count_in(held, source) == count
+      coverage.full_count_leaves_nothing_out(held, source)
+    }
+
+    return :finish(held)
+  }
 
   sample = current?.sample else Sample(statuses.flat_map(status => status.sample), job.record_count)
   var spare = List.filled(job.node_count, Size(0))
