@@ -12,6 +12,7 @@ pub type Holding {
 }
   claim @missing_count == @missing.count(is_missing => is_missing)
   claim if @missing_count == 0 { @records.is_sorted() }
+  claim every record in @records { @interval.has(record.rank) }
 
 // True if the holding has just the input's records that are in its interval and in a run that has
 // arrived, each as often as the input has it.
@@ -95,7 +96,7 @@ fn count_to_keep(room: Size, missing_runs: Size, run_count: Size) -> Size {
 pub fn Holding.absorb(edit self, batch: Batch, room: Size) -> Bool {
   require @wants(batch)
   claim @records.size <= room
-  claim @interval.start == old @interval.start
+  claim @interval.start == old @interval.start and (old @interval).covers(@interval)
   claim result or @interval == old @interval
   claim result
     == (old @records.size + batch.records.count(record => (old @interval).has(record.rank)) > room)

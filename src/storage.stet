@@ -1,7 +1,7 @@
 // A node's storage. Every record that a node reads or keeps passes through here, under its limit.
 import ./holdings { Holding }
 import ./input { Batch, Input, Run }
-import ./intervals { Interval }
+import ./intervals { Interval, are_apart }
 
 pub type Storage {
   pub readonly capacity: Size,
@@ -39,6 +39,8 @@ pub spec fn Storage.is_true_to(self, source: Input) -> Bool {
   }
 }
 
+pub spec fn Storage.intervals(self) -> [Interval] { @holdings.map(holding => holding.interval) }
+
 pub fn Storage.read_run(edit self, source: Input, number: Size) -> Run {
   require source.run_size <= @capacity - @room
   claim result.is_true_to(source)
@@ -54,6 +56,12 @@ pub fn Storage.receive(edit self, batch: Batch) -> Receipt {
   claim @peak == max(old @peak, (old self).kept() + batch.records.size)
   claim every source: Input {
     if (old self).is_true_to(source) and batch.is_true_to(source) { @is_true_to(source) }
+  }
+
+  // A batch can only shrink a holding.
+  claim if are_apart((old self).intervals()) { are_apart(@intervals()) }
+  claim every holding in @holdings {
+    any before in old @holdings { before.interval.covers(holding.interval) }
   }
 
   kept = @kept()
@@ -85,8 +93,14 @@ pub fn Storage.own(edit self, owned: [Interval], run_count: Size) {
     if (old self).is_true_to(source) and run_count == source.run_count() { @is_true_to(source) }
   }
 
+  claim if are_apart((old self).intervals()) and are_apart(owned) { are_apart(@intervals()) }
+  claim every holding in @holdings { owned.any(interval => interval.covers(holding.interval)) }
+
   @holdings.retain(holding => owned.any(interval => is_start_on(holding, interval)))
   for interval in owned {
+    invariant if are_apart((old self).intervals()) and are_apart(owned) { are_apart(@intervals()) }
+    invariant every holding in @holdings { owned.any(given => is_start_on(holding, given)) }
+
     if not @holdings.any(holding => is_start_on(holding, interval)) {
       @holdings.push(Holding(interval, run_count))
     }
