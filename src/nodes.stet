@@ -1,10 +1,12 @@
 // The rules that every node follows. A node knows only its own state and what it's been sent, and
 // it acts only when its clock ticks or a message arrives.
 import random
-import ./dividing { NodeId, Piece }
+import ./dividing { NodeId, Piece, intervals_of }
+import ./coverage { contents_of }
+import ./history { History }
 import ./holdings
 import ./input { Batch, Input, RunSize }
-import ./intervals { Interval }
+import ./intervals { Interval, are_apart, are_in_order }
 import ./peers { Peers }
 import ./plans { Job, Plan, Progress, Status, Version }
 import ./records { Rank, Record }
@@ -25,6 +27,27 @@ pub spec fn Outbox.is_true_to(self, source: Input) -> Bool {
   every sent in @messages { sent.1.is_true_to(source) }
 }
 
+pub spec fn Message.agrees_with(self, past: History, source: Input) -> Bool {
+  match self {
+    :status(status) => past.allows_status(status.value, source)
+    :plan(plan) => past.allows_plan(plan.value)
+    :batch(batch) => batch.is_true_to(source)
+  }
+}
+
+pub spec fn Event.is_right_for(self, source: Input) -> Bool {
+  match self {
+    :announced(plan) => are_in_order(intervals_of(plan.pieces))
+    :received(_) => true
+    :finished(pieces) => contents_of(pieces, source) == source.contents().sorted()
+  }
+}
+
+pub spec fn Outbox.agrees_with(self, past: History, source: Input) -> Bool {
+  (every sent in @messages { sent.1.agrees_with(past, source) })
+    and every event in @events { event.is_right_for(source) }
+}
+
 // The longest that a message can take, in ticks.
 pub type Delay = u16 where it >= 1
 
@@ -41,20 +64,43 @@ fn Config.round_trip(self) -> Size { 2 * Int(@max_delay) + @heartbeat() }
 type Duty { run: Size, due_at: Size = 0 }
 
 pub type Node {
-  id: NodeId,
+  pub readonly id: NodeId,
   config: Config,
   pub readonly storage: Storage,
   peers: Peers,
   sample: List<Rank>,
-  plan: Frozen<Plan>? = none,
+  pub readonly plan: Frozen<Plan>? = none,
   duties: List<Duty> = [],
   next_duty: Size = 0,
   rng: random.Rng,
 }
   // A node never swaps its storage for a larger one, or for one that has forgotten its peak.
+  claim every method { @id == old @id and @config == old @config }
   claim every method {
     @storage.capacity == old @storage.capacity and @storage.peak >= old @storage.peak
   }
+
+// True if the node's plan, its holdings and all that it has heard could have come from `past`.
+pub spec fn Node.agrees_with(self, past: History, source: Input) -> Bool {
+  @config.job.record_count == source.contents().size
+    and @storage.is_true_to(source)
+    and are_apart(@storage.intervals())
+    and (every holding in @storage.holdings { past.gives(@version(), @id, holding.interval) })
+    and (if @plan is some(plan) { past.allows_plan(plan.value) })
+    and every status: Status {
+      if @peers.knows(status) { past.allows_status(status, source) }
+    }
+}
+
+// True if the node has its `earlier` plan still, or else one that it has made on this tick.
+pub spec fn Node.kept_or_made(self, earlier: Frozen<Plan>?, now: Size) -> Bool {
+  @plan == earlier
+    or (@plan is some(plan) and plan.version.author == @id and plan.version.made_at == now)
+}
+
+pub spec fn Node.has_plan_in(self, past: History) -> Bool {
+  if @plan is some(plan) { past.lists(plan.value) } else { true }
+}
 
 // Starts a node with nothing in its memory, whether for the first time or after a crash.
 pub fn Node.new(
@@ -66,6 +112,10 @@ pub fn Node.new(
   now: Size,
 ) -> Node {
   claim result.storage.capacity == capacity and result.storage.is_true_to(source)
+  claim result.id == id
+  claim every past: History {
+    if config.job.record_count == source.contents().size { result.agrees_with(past, source) }
+  }
 
   everyone = List.filled_by(config.job.node_count, node => Size(node))
   sample = source.sample(runs_of(id, everyone, config.job, source), config.sample_size, edit rng)
@@ -87,6 +137,14 @@ fn Node.version(self) -> Version { @plan?.version else plans.no_version }
 pub fn Node.on_tick(edit self, now: Size, source: Input, edit outbox: Outbox) {
   claim if (old @storage).is_true_to(source) { @storage.is_true_to(source) }
   claim if (old outbox).is_true_to(source) { outbox.is_true_to(source) }
+  claim @kept_or_made(old @plan, now)
+  claim every past: History {
+    if (old self).agrees_with(past, source)
+        and (old outbox).agrees_with(past, source)
+        and @has_plan_in(past) {
+      @agrees_with(past, source) and outbox.agrees_with(past, source)
+    }
+  }
 
   if now % @config.heartbeat() == 0 {
     @send_status(now, edit outbox)
@@ -103,6 +161,13 @@ pub fn Node.on_message(edit self, now: Size, message: Message, source: Input, ed
   }
 
   claim if (old outbox).is_true_to(source) { outbox.is_true_to(source) }
+  claim every past: History {
+    if (old self).agrees_with(past, source)
+        and (old outbox).agrees_with(past, source)
+        and message.agrees_with(past, source) {
+      @agrees_with(past, source) and outbox.agrees_with(past, source)
+    }
+  }
 
   match message {
     :status(status) => @hear(now, status, edit outbox)
@@ -130,12 +195,23 @@ pub fn Node.finished_piece(self, interval: Interval) -> [Record]? {
 }
 
 fn Node.broadcast(self, message: Message, edit outbox: Outbox) {
+  claim outbox.events == old outbox.events
+  claim every sent in outbox.messages { sent.1 == message or (old outbox.messages).has(sent) }
+
   for node in 0..@config.job.node_count {
     if node != @id { outbox.messages.push((node, message)) }
   }
 }
 
 fn Node.send_status(edit self, now: Size, edit outbox: Outbox) {
+  claim every source: Input {
+    every past: History {
+      if (old self).agrees_with(past, source) and (old outbox).agrees_with(past, source) {
+        @agrees_with(past, source) and outbox.agrees_with(past, source)
+      }
+    }
+  }
+
   status = Frozen.of(Status {
     node: @id,
     sent_at: now,
@@ -145,6 +221,17 @@ fn Node.send_status(edit self, now: Size, edit outbox: Outbox) {
     sample: @sample,
   })
 
+  prove every source: Input {
+    if @storage.is_true_to(source) { status.counts_truly(source) }
+  } by {
+    prove every holding in @storage.holdings {
+      if holding.is_complete() { holding.records == source.sorted_in(holding.interval) }
+    } by {
+      holdings.complete_holding_is_sorted_input(holding, source)
+    }
+  }
+
+  prove status.intervals() == @storage.intervals()
   @broadcast(:status(status), edit outbox)
   @peers.hear(status, now)
 }
@@ -159,8 +246,25 @@ fn Node.hear(edit self, now: Size, status: Frozen<Status>, edit outbox: Outbox) 
 }
 
 fn Node.lead(edit self, now: Size, source: Input, edit outbox: Outbox) {
+  claim @kept_or_made(old @plan, now)
+  claim every past: History {
+    if (old self).agrees_with(past, source)
+        and (old outbox).agrees_with(past, source)
+        and @has_plan_in(past) {
+      @agrees_with(past, source) and outbox.agrees_with(past, source)
+    }
+  }
+
   if not @peers.has_heard_all_living(now) { return }
   statuses = @peers.living(now).map(status => status.value)
+  prove every past: History {
+    if @agrees_with(past, source) {
+      plans.are_consistent(statuses) and statuses.all(status => status.counts_truly(source))
+    }
+  } by {
+    history.allowed_statuses_are_consistent(past, statuses, source)
+  }
+
   match plans.review(@config.job, @plan?.value, statuses, @id, now) {
     :wait => {}
     :announce(revised) => {
@@ -174,6 +278,13 @@ fn Node.lead(edit self, now: Size, source: Input, edit outbox: Outbox) {
 }
 
 fn Node.follow(edit self, plan: Frozen<Plan>, source: Input) {
+  claim @plan == plan
+  claim every past: History {
+    if (old self).agrees_with(past, source) and past.allows_plan(plan.value) {
+      @agrees_with(past, source)
+    }
+  }
+
   owned = plan.pieces.filter(piece => piece.owner == @id).map(piece => piece.interval)
   @storage.own(owned, source.run_count())
 
@@ -194,11 +305,17 @@ fn Node.follow(edit self, plan: Frozen<Plan>, source: Input) {
 fn Node.send_batches(edit self, now: Size, source: Input, edit outbox: Outbox) {
   claim @storage.holdings == old @storage.holdings
   claim if (old outbox).is_true_to(source) { outbox.is_true_to(source) }
+  claim outbox.events == old outbox.events
+  claim every sent in outbox.messages {
+    (old outbox.messages).has(sent) or (sent.1 is :batch(batch) and batch.is_true_to(source))
+  }
 
   statuses = @peers.living(now)
   var runs_read = 0
   for _ in 0..@duties.size {
-    invariant if (old outbox).is_true_to(source) { outbox.is_true_to(source) }
+    invariant every sent in outbox.messages {
+      (old outbox.messages).has(sent) or (sent.1 is :batch(batch) and batch.is_true_to(source))
+    }
 
     if runs_read == @config.runs_per_tick { return }
     edit duty = @duties[@next_duty]

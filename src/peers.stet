@@ -12,15 +12,28 @@ type Peer {
 }
 
 pub type Peers { all: List<Peer> }
+  claim every node, peer in @all {
+    if peer.status is some(known) { known.node == node }
+  }
+
+pub spec fn Peers.knows(self, status: Status) -> Bool {
+  any peer in @all { peer.status is some(known) and known.value == status }
+}
 
 // Every node is presumed alive at first, so that a leader waits for their samples.
 pub fn Peers.new(node_count: Size, patience: Size, now: Size) -> Peers {
+  claim every status: Status { not result.knows(status) }
+
   Peers { all: List.filled(node_count, Peer { heard_at: now, patience }) }
 }
 
 fn Peer.seems_alive(self, now: Size) -> Bool { now - @heard_at <= @patience }
 
 pub fn Peers.hear(edit self, take status: Frozen<Status>, now: Size) {
+  claim every other: Status {
+    if @knows(other) { other == status.value or (old self).knows(other) }
+  }
+
   edit peer = @all[status.node]
 
   // However bad the network is, this makes the false alarms die out.
@@ -40,5 +53,9 @@ pub fn Peers.has_heard_all_living(self, now: Size) -> Bool {
 
 // Returns the latest status of each node that seems to be alive, in the order of their numbers.
 pub fn Peers.living(self, now: Size) -> List<Frozen<Status>> {
+  claim every later, status in result {
+    @knows(status.value) and every earlier in 0..later { result[earlier].node < status.node }
+  }
+
   @all.filter_map(peer => if peer.seems_alive(now) { peer.status } else { none })
 }
