@@ -1,7 +1,10 @@
 // The simulation, which ticks the nodes' clocks, carries their messages and collects the pieces.
 import random
-import ./dividing { NodeId, Piece }
+import ./coverage { contents_of }
+import ./dividing { NodeId, Piece, intervals_of }
+import ./history { History }
 import ./input { Input }
+import ./intervals { are_in_order }
 import ./network { Conditions, Envelope, Network }
 import ./nodes { Config, Node, Outbox }
 import ./outages { Schedule }
@@ -28,6 +31,12 @@ pub data SortedPiece { owner: NodeId, records: List<Record> }
 pub type Action = crashed | restarted | overflowed | announced(Frozen<Plan>)
 
 pub data Milestone { tick: Size, node: NodeId, action: Action }
+
+pub spec fn has_no_overlaps(timeline: [Milestone]) -> Bool {
+  every milestone in timeline {
+    if milestone.action is :announced(plan) { are_in_order(intervals_of(plan.pieces)) }
+  }
+}
 
 pub data Outcome {
   pieces: List<SortedPiece>,
@@ -70,20 +79,29 @@ type Cluster {
   timeline: List<Milestone> = [],
   now: Size = 0,
   pieces: List<SortedPiece>? = none,
+  past: ProofOnly<History> = proof_only(History { pieces: SpecMap() }),
 }
   claim @nodes.size == @setup.capacities.size and @totals.keeps_within(@setup.capacities)
   claim every id, slot in @nodes {
-    if slot is some(node) { node.storage.capacity == @setup.capacities[id] }
+    if slot is some(node) {
+      node.id == id and node.storage.capacity == @setup.capacities[id]
+    }
   }
   claim every method { @setup == old @setup }
 
-// True if every holding and every batch on the way has just the records that it says it has.
-spec fn Cluster.is_true_to(self, source: Input) -> Bool {
-  (every slot in @nodes {
-    if slot is some(node) { node.storage.is_true_to(source) }
-  })
-    and every envelope: Envelope {
-      if @network.carries(envelope) { envelope.message.is_true_to(source) }
+// What stays true throughout a sort, whatever fails. Every node, and every message on the way,
+// agrees with the input and with the plans announced so far, and what has come out is right.
+spec fn Cluster.is_sound(self, source: Input) -> Bool {
+  @config.job.record_count == source.contents().size
+    and (every slot in @nodes {
+      if slot is some(node) { node.agrees_with(@past, source) }
+    })
+    and (every envelope: Envelope {
+      if @network.carries(envelope) { envelope.message.agrees_with(@past, source) }
+    })
+    and has_no_overlaps(@timeline)
+    and if @pieces is some(pieces) {
+      pieces.flat_map(piece => piece.records) == source.contents().sorted()
     }
 }
 
@@ -94,6 +112,7 @@ pub fn sort(source: Input, setup: Setup) -> Outcome {
     result.pieces.flat_map(piece => piece.records) == source.contents().sorted()
   }
 
+  claim if succeeds { has_no_overlaps(result.timeline) }
   claim if succeeds { result.totals.keeps_within(setup.capacities) }
 
   // A sort is only refused if the survivors lack room. That it otherwise ends is only tested.
@@ -108,19 +127,13 @@ pub fn sort(source: Input, setup: Setup) -> Outcome {
 
   var cluster = Cluster(source, setup)
   while cluster.pieces is none {
-    invariant cluster.is_true_to(source)
+    invariant cluster.is_sound(source) and cluster.past.is_before(cluster.now, 0)
 
     if hopeless(source, setup, cluster.now) is some(failure) { fail failure }
     cluster.step(source)
   }
 
   pieces = take cluster.pieces else never
-
-  // No node could afford this check, but the simulation can.
-  if pieces.flat_map(piece => piece.records) != source.sorted() {
-    panic("the pieces aren't the sorted input")
-  }
-
   totals = Totals { ..cluster.totals, batches_in_flight: cluster.network.batches_in_flight() }
   Outcome { pieces, totals, timeline: cluster.timeline, ticks: cluster.now }
 }
@@ -155,7 +168,7 @@ fn hopeless(source: Input, setup: Setup, now: Size) -> Failure? {
 }
 
 fn Cluster.new(source: Input, setup: Setup) -> Cluster {
-  claim result.is_true_to(source)
+  claim result.is_sound(source) and result.past.is_before(0, 0)
 
   node_count = setup.capacities.size
   config = Config {
@@ -176,8 +189,8 @@ fn Cluster.new(source: Input, setup: Setup) -> Cluster {
 }
 
 fn Cluster.step(edit self, source: Input) {
-  proved require @is_true_to(source)
-  claim @is_true_to(source) and @now == old @now + 1
+  proved require @is_sound(source) and @past.is_before(@now, 0)
+  claim @is_sound(source) and @past.is_before(@now, 0) and @now == old @now + 1
 
   // A node only crashes between steps, so the totals have each peak before it can be lost.
   claim every id, slot in @nodes {
@@ -186,7 +199,12 @@ fn Cluster.step(edit self, source: Input) {
 
   for id in 0..@nodes.size { @start_or_stop(id, source) }
   for envelope in @network.arrivals(@now) { @deliver(envelope, source) }
-  for id in 0..@nodes.size { @tick(id, source) }
+  for id in 0..@nodes.size {
+    invariant @is_sound(source) and @past.is_before(@now, id)
+
+    @tick(id, source)
+  }
+
   @now += 1
 }
 
@@ -195,8 +213,8 @@ fn Cluster.note(edit self, node: NodeId, take action: Action) {
 }
 
 fn Cluster.start_or_stop(edit self, id: NodeId, source: Input) {
-  proved require @is_true_to(source)
-  claim @is_true_to(source)
+  proved require @is_sound(source)
+  claim @is_sound(source)
 
   if @setup.outages.is_down(id, @now) {
     if @now == 0 or @nodes[id] is not none { @note(id, :crashed) }
@@ -210,8 +228,8 @@ fn Cluster.start_or_stop(edit self, id: NodeId, source: Input) {
 fn Cluster.is_cut_off(self, id: NodeId) -> Bool { @setup.outages.is_cut_off(id, @now) }
 
 fn Cluster.deliver(edit self, envelope: Envelope, source: Input) {
-  proved require @is_true_to(source) and envelope.message.is_true_to(source)
-  claim @is_true_to(source)
+  proved require @is_sound(source) and envelope.message.agrees_with(@past, source)
+  claim @is_sound(source)
 
   is_blocked =
     envelope.from != envelope.to and (@is_cut_off(envelope.from) or @is_cut_off(envelope.to))
@@ -226,19 +244,21 @@ fn Cluster.deliver(edit self, envelope: Envelope, source: Input) {
 }
 
 fn Cluster.tick(edit self, id: NodeId, source: Input) {
-  proved require @is_true_to(source)
-  claim @is_true_to(source)
+  proved require @is_sound(source) and @past.is_before(@now, id)
+  claim @is_sound(source) and @past.is_before(@now, id + 1)
 
   edit node = @nodes[id] else return
   var outbox = Outbox {}
   node.on_tick(@now, source, edit outbox)
+  @past = proof_only(if node.plan is some(plan) { @past.with_plan(plan.value) } else { @past })
+  proof nodes.agreement_lasts(old @past, @past, source)
   @totals.nodes[id].peak = max(@totals.nodes[id].peak, node.storage.peak)
   @dispatch(id, outbox)
 }
 
 fn Cluster.dispatch(edit self, from: NodeId, take outbox: Outbox) {
   claim every source: Input {
-    if (old self).is_true_to(source) and outbox.is_true_to(source) { @is_true_to(source) }
+    if (old self).is_sound(source) and outbox.agrees_with(old @past, source) { @is_sound(source) }
   }
 
   for (to, message) in take outbox.messages {
@@ -267,9 +287,8 @@ fn Cluster.dispatch(edit self, from: NodeId, take outbox: Outbox) {
 // crashed or lost its piece since, and then the sort has to go on.
 fn Cluster.collect(self, pieces: [Piece]) -> List<SortedPiece>? {
   claim every source: Input {
-    if @is_true_to(source) and result is some(found) {
-      found.flat_map(piece => piece.records)
-        == pieces.flat_map(piece => source.sorted_in(piece.interval))
+    if @is_sound(source) and result is some(found) {
+      found.flat_map(piece => piece.records) == contents_of(pieces, source)
     }
   }
 

@@ -36,3 +36,24 @@ pub proof fn allowed_statuses_are_consistent(history: History, statuses: [Status
 
   claim are_consistent(statuses)
 }
+
+// True if every plan was made before `node` had its turn on tick `now`. So one that it makes then
+// has a version of its own, even if it has crashed and forgotten which numbers it used.
+pub spec fn History.is_before(self, now: Int, node: Int) -> Bool {
+  every version: Version {
+    if @pieces.has(version) {
+      version.made_at < now or (version.made_at == now and version.author < node)
+    }
+  }
+}
+
+pub spec fn History.with_plan(self, plan: Plan) -> History {
+  History { pieces: @pieces.with_entry(plan.version, plan.pieces) }
+}
+
+// True if each version in `earlier` still names the same pieces.
+pub spec fn History.extends(self, earlier: History) -> Bool {
+  every version: Version {
+    if earlier.pieces.has(version) { @pieces.get(version) == earlier.pieces.get(version) }
+  }
+}

@@ -61,9 +61,6 @@ pub fn Input.new(take records: List<Record>, run_size: RunSize) -> Input {
 
 pub fn Input.record_count(self) -> Size { @records.size }
 
-// The whole answer, which only the simulation can afford.
-pub fn Input.sorted(self) -> List<Record> { @records.sorted() }
-
 pub fn Input.run_count(self) -> Size { @records.size.ceil_div(@run_size) }
 
 fn Input.stored_run(self, number: Size) -> [Record] {

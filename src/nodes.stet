@@ -102,6 +102,18 @@ pub spec fn Node.has_plan_in(self, past: History) -> Bool {
   if @plan is some(plan) { past.lists(plan.value) } else { true }
 }
 
+// Announcing another plan doesn't make an old message or an old holding wrong.
+pub proof fn agreement_lasts(earlier: History, later: History, source: Input) {
+  require later.extends(earlier)
+  claim every message: Message {
+    if message.agrees_with(earlier, source) { message.agrees_with(later, source) }
+  }
+
+  claim every node: Node {
+    if node.agrees_with(earlier, source) { node.agrees_with(later, source) }
+  }
+}
+
 // Starts a node with nothing in its memory, whether for the first time or after a crash.
 pub fn Node.new(
   id: NodeId,
