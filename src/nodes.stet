@@ -31,7 +31,7 @@ pub spec fn Message.agrees_with(self, past: History, source: Input) -> Bool {
   match self {
     :status(status) => past.allows_status(status.value, source)
     :plan(plan) => past.allows_plan(plan.value)
-    :batch(batch) => batch.is_true_to(source)
+    :batch(batch) => batch.is_true_to(source) and batch.records.size <= source.run_size
   }
 }
 
@@ -77,12 +77,15 @@ pub type Node {
   // A node never swaps its storage for a larger one, or for one that has forgotten its peak.
   claim every method { @id == old @id and @config == old @config }
   claim every method {
-    @storage.capacity == old @storage.capacity and @storage.peak >= old @storage.peak
+    @storage.capacity == old @storage.capacity
+      and @storage.room == old @storage.room
+      and @storage.peak >= old @storage.peak
   }
 
 // True if the node's plan, its holdings and all that it has heard could have come from `past`.
 pub spec fn Node.agrees_with(self, past: History, source: Input) -> Bool {
   @config.job.record_count == source.contents().size
+    and @storage.has_space_for(source.run_size)
     and @storage.is_true_to(source)
     and are_apart(@storage.intervals())
     and (every holding in @storage.holdings { past.gives(@version(), @id, holding.interval) })
@@ -147,6 +150,7 @@ fn runs_of(id: NodeId, readers: [NodeId], job: Job, source: Input) -> List<Size>
 fn Node.version(self) -> Version { @plan?.version else plans.no_version }
 
 pub fn Node.on_tick(edit self, now: Size, source: Input, edit outbox: Outbox) {
+  proved require @storage.has_space_for(source.run_size)
   claim if (old @storage).is_true_to(source) { @storage.is_true_to(source) }
   claim if (old outbox).is_true_to(source) { outbox.is_true_to(source) }
   claim @kept_or_made(old @plan, now)
@@ -167,6 +171,8 @@ pub fn Node.on_tick(edit self, now: Size, source: Input, edit outbox: Outbox) {
 }
 
 pub fn Node.on_message(edit self, now: Size, message: Message, source: Input, edit outbox: Outbox) {
+  proved require if message is :batch(batch) { @storage.has_space_for(batch.records.size) }
+
   // No status or plan, however stale or wrong, can spoil what a node holds.
   claim if (old @storage).is_true_to(source) and message.is_true_to(source) {
     @storage.is_true_to(source)
@@ -315,18 +321,25 @@ fn Node.follow(edit self, plan: Frozen<Plan>, source: Input) {
 // A receiver keeps asking for a batch until it has it, so there are no acknowledgments, and a
 // sender keeps nothing. It reads the run again.
 fn Node.send_batches(edit self, now: Size, source: Input, edit outbox: Outbox) {
+  proved require @storage.has_space_for(source.run_size)
   claim @storage.holdings == old @storage.holdings
   claim if (old outbox).is_true_to(source) { outbox.is_true_to(source) }
   claim outbox.events == old outbox.events
   claim every sent in outbox.messages {
-    (old outbox.messages).has(sent) or (sent.1 is :batch(batch) and batch.is_true_to(source))
+    (old outbox.messages).has(sent)
+      or (sent.1 is :batch(batch)
+        and batch.is_true_to(source)
+        and batch.records.size <= source.run_size)
   }
 
   statuses = @peers.living(now)
   var runs_read = 0
   for _ in 0..@duties.size {
     invariant every sent in outbox.messages {
-      (old outbox.messages).has(sent) or (sent.1 is :batch(batch) and batch.is_true_to(source))
+      (old outbox.messages).has(sent)
+        or (sent.1 is :batch(batch)
+          and batch.is_true_to(source)
+          and batch.records.size <= source.run_size)
     }
 
     if runs_read == @config.runs_per_tick { return }

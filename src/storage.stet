@@ -31,7 +31,13 @@ pub fn Storage.new(capacity: Size, run_size: Size) -> Storage {
   Storage { capacity, room: capacity - run_size }
 }
 
-pub fn Storage.kept(self) -> Size { @holdings.sum(holding => holding.records.size) }
+pub fn Storage.kept(self) -> Size {
+  claim never panics
+
+  @holdings.sum(holding => holding.records.size)
+}
+
+pub spec fn Storage.has_space_for(self, in_hand: Int) -> Bool { in_hand <= @capacity - @room }
 
 pub spec fn Storage.is_true_to(self, source: Input) -> Bool {
   every holding in @holdings {
@@ -42,8 +48,9 @@ pub spec fn Storage.is_true_to(self, source: Input) -> Bool {
 pub spec fn Storage.intervals(self) -> [Interval] { @holdings.map(holding => holding.interval) }
 
 pub fn Storage.read_run(edit self, source: Input, number: Size) -> Run {
-  require source.run_size <= @capacity - @room
+  proved require @has_space_for(source.run_size)
   claim result.is_true_to(source)
+  claim result.records.size <= source.run_size
   claim @peak == max(old @peak, @kept() + result.records.size)
 
   run = source.read_run(number)
@@ -52,7 +59,7 @@ pub fn Storage.read_run(edit self, source: Input, number: Size) -> Run {
 }
 
 pub fn Storage.receive(edit self, batch: Batch) -> Receipt {
-  require batch.records.size <= @capacity - @room
+  proved require @has_space_for(batch.records.size)
   claim @peak == max(old @peak, (old self).kept() + batch.records.size)
   claim every source: Input {
     if (old self).is_true_to(source) and batch.is_true_to(source) { @is_true_to(source) }
