@@ -89,6 +89,37 @@ test "prints just the records, from a file or standard input" with scenarios {
   })
 }
 
+// Keys that tie, or that begin with one another. A byte below the tab would put "a\u{1}" ahead of
+// "a\t…" if whole lines were compared.
+table OddKey  | spelling: Str {
+  blank       | ""
+  short       | "a"
+  control     | "a\u{1}"
+  spaced      | "a b"
+  with_return | "a\r"
+  capital     | "B"
+  accented    | "é"
+  ten         | "10"
+  nine        | "9"
+}
+
+type OddLines = List<(OddKey, Bool)> where it.size <= 24
+
+test "prints each line just as it came, in a stable order" (drawn: OddLines) with scenarios {
+  var lines = List<(Text, Text)>()
+  for position, (key, has_rest) in drawn {
+    rest = if has_rest { "\t{99 - position}\t" } else { "" }
+    lines.push((key.spelling, "{key.spelling}{rest}\n"))
+  }
+
+  input = lines.map(line => line.1).join("")
+  expected = lines.sorted_by(line => line.0).map(line => line.1).join("")
+  with_tool(() => {
+    expect run_command("--nodes 9,5,11,7 --crash 1@20 --show records", input: input)
+      == CommandResult { stdout: expected }
+  })
+}
+
 test "a sort that can't finish gives no pieces" with scenarios {
   with_tool(() => {
     expect run_command("in --nodes 8,8 --crash 1@30") == refusal(

@@ -4,6 +4,8 @@ import ./intervals { everything }
 fn source() -> Input { Input(records_of("hfdbgeca"), 4) }
 
 fn Storage.deliver(edit self, run: Size, interval: Interval) -> Receipt {
+  require source().run_size <= @capacity - @room
+
   @receive(source().read_run(run).batch_for(interval))
 }
 
