@@ -194,13 +194,30 @@ fn Cluster.step(edit self, source: Input) {
 
   // A node only crashes between steps, so the totals have each peak before it can be lost.
   claim every id, slot in @nodes {
-    @totals.nodes[id].peak == max((old @totals).nodes[id].peak, slot?.storage.peak else 0)
+    @totals.peaks()[id] == max((old @totals).peaks()[id], slot?.storage.peak else 0)
   }
 
-  for id in 0..@nodes.size { @start_or_stop(id, source) }
-  for envelope in @network.arrivals(@now) { @deliver(envelope, source) }
+  for id in 0..@nodes.size {
+    invariant @totals.peaks() == (old @totals).peaks()
+
+    @start_or_stop(id, source)
+  }
+
+  for envelope in @network.arrivals(@now) {
+    // A peak that's reached here is counted on the node's tick.
+    invariant @totals.peaks() == (old @totals).peaks()
+
+    @deliver(envelope, source)
+  }
+
   for id in 0..@nodes.size {
     invariant @is_sound(source) and @past.is_before(@now, id)
+
+    // The nodes that have had their tick have had their peaks counted.
+    invariant every other, slot in @nodes {
+      @totals.peaks()[other]
+        == max((old @totals).peaks()[other], if other < id { slot?.storage.peak else 0 } else { 0 })
+    }
 
     @tick(id, source)
   }
@@ -229,7 +246,7 @@ fn Cluster.is_cut_off(self, id: NodeId) -> Bool { @setup.outages.is_cut_off(id, 
 
 fn Cluster.deliver(edit self, envelope: Envelope, source: Input) {
   proved require @is_sound(source) and envelope.message.agrees_with(@past, source)
-  claim @is_sound(source)
+  claim @is_sound(source) and @totals.peaks() == (old @totals).peaks()
 
   is_blocked =
     envelope.from != envelope.to and (@is_cut_off(envelope.from) or @is_cut_off(envelope.to))
@@ -246,6 +263,14 @@ fn Cluster.deliver(edit self, envelope: Envelope, source: Input) {
 fn Cluster.tick(edit self, id: NodeId, source: Input) {
   proved require @is_sound(source) and @past.is_before(@now, id)
   claim @is_sound(source) and @past.is_before(@now, id + 1)
+  claim every other, slot in @nodes {
+    if other == id {
+      @totals.peaks()[id] == max((old @totals).peaks()[id], slot?.storage.peak else 0)
+    } else {
+      @totals.peaks()[other] == (old @totals).peaks()[other]
+        and slot?.storage.peak == (old @nodes)[other]?.storage.peak
+    }
+  }
 
   edit node = @nodes[id] else return
   var outbox = Outbox {}
@@ -257,6 +282,7 @@ fn Cluster.tick(edit self, id: NodeId, source: Input) {
 }
 
 fn Cluster.dispatch(edit self, from: NodeId, take outbox: Outbox) {
+  claim @totals.peaks() == (old @totals).peaks()
   claim every source: Input {
     if (old self).is_sound(source) and outbox.agrees_with(old @past, source) { @is_sound(source) }
   }

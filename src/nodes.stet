@@ -1,8 +1,8 @@
 // The rules that every node follows. A node knows only its own state and what it's been sent, and
 // it acts only when its clock ticks or a message arrives.
 import random
-import ./dividing { NodeId, Piece, intervals_of }
 import ./coverage { contents_of }
+import ./dividing { NodeId, Piece, intervals_of }
 import ./history { History }
 import ./holdings
 import ./input { Batch, Input, RunSize }
@@ -19,11 +19,11 @@ pub type Event = announced(Frozen<Plan>) | received(Receipt) | finished(List<Pie
 
 pub data Outbox { messages: List<(NodeId, Message)> = [], events: List<Event> = [] }
 
-pub spec fn Message.is_true_to(self, source: Input) -> Bool {
+spec fn Message.is_true_to(self, source: Input) -> Bool {
   if self is :batch(batch) { batch.is_true_to(source) } else { true }
 }
 
-pub spec fn Outbox.is_true_to(self, source: Input) -> Bool {
+spec fn Outbox.is_true_to(self, source: Input) -> Bool {
   every sent in @messages { sent.1.is_true_to(source) }
 }
 
@@ -74,8 +74,8 @@ pub type Node {
   next_duty: Size = 0,
   rng: random.Rng,
 }
-  // A node never swaps its storage for a larger one, or for one that has forgotten its peak.
   claim every method { @id == old @id and @config == old @config }
+  // A node never swaps its storage for a larger one, or for one that has forgotten its peak.
   claim every method {
     @storage.capacity == old @storage.capacity
       and @storage.room == old @storage.room

@@ -29,6 +29,8 @@ pub data Totals {
   plans: Size = 0,
 }
 
+pub spec fn Totals.peaks(self) -> [Size] { @nodes.map(node => node.peak) }
+
 // True if the totals give each node's real capacity, and a peak that's within it.
 pub spec fn Totals.keeps_within(self, capacities: [Size]) -> Bool {
   @nodes.size == capacities.size and every id, node in @nodes {
