@@ -127,6 +127,7 @@ pub fn sort(source: Input, setup: Setup) -> Outcome {
 
   var cluster = Cluster(source, setup)
   while cluster.pieces is none {
+    // This holds on every tick, and the claims on the pieces and the plans follow from it.
     invariant cluster.is_sound(source) and cluster.past.is_before(cluster.now, 0)
 
     if hopeless(source, setup, cluster.now) is some(failure) { fail failure }
@@ -155,7 +156,6 @@ fn hopeless(source: Input, setup: Setup, now: Size) -> Failure? {
   var survivors = 0, room = i128(0)
   for id, capacity in setup.capacities {
     invariant room == setup.room_at(now, source, id)
-    invariant survivors >= 0
     invariant (survivors > 0) == any earlier in 0..id { setup.outages.survives_to(earlier, now) }
 
     if setup.outages.is_gone_for_good(id, now) { continue }
@@ -197,11 +197,7 @@ fn Cluster.step(edit self, source: Input) {
     @totals.peaks()[id] == max((old @totals).peaks()[id], slot?.storage.peak else 0)
   }
 
-  for id in 0..@nodes.size {
-    invariant @totals.peaks() == (old @totals).peaks()
-
-    @start_or_stop(id, source)
-  }
+  for id in 0..@nodes.size { @start_or_stop(id, source) }
 
   for envelope in @network.arrivals(@now) {
     // A peak that's reached here is counted on the node's tick.
@@ -211,6 +207,7 @@ fn Cluster.step(edit self, source: Input) {
   }
 
   for id in 0..@nodes.size {
+    // The nodes take turns, so no two plans are ever made by the same node on the same tick.
     invariant @is_sound(source) and @past.is_before(@now, id)
 
     // The nodes that have had their tick have had their peaks counted.

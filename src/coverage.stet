@@ -18,11 +18,10 @@ pub proof fn full_count_leaves_nothing_out(pieces: [Piece], source: Input) {
   require are_in_order(intervals_of(pieces)), count_in(pieces, source) == source.contents().size
   claim contents_of(pieces, source) == source.contents().sorted()
 
-  spec whole = source.contents().sorted()
   pieces_join_up(pieces, source)
-  prove whole.size == source.contents().size
-  prove within(whole, intervals_of(pieces)).size == whole.size
-  prove every record in whole { intervals_of(pieces).any(part => part.has(record.rank)) }
+
+  // The pieces are a part of the sorted input that's as long as all of it.
+  prove within(source.contents().sorted(), intervals_of(pieces)).size == source.contents().size
 }
 
 spec fn within(list: [Record], parts: [Interval]) -> [Record] {
@@ -55,12 +54,6 @@ proof fn last_part_comes_last(list: [Record], parts: [Interval]) {
     spec front = list[..list.size - 1]
     spec top = list[list.size - 1]
     last_part_comes_last(front, parts)
-    prove parts.any(part => part.has(top.rank))
-      == (last.has(top.rank) or others.any(part => part.has(top.rank)))
-    if others.any(part => part.has(top.rank)) {
-      prove top.rank < last.start
-      filter_none(list, record => last.has(record.rank))
-      filter_none(front, record => last.has(record.rank))
-    }
+    if others.any(part => part.has(top.rank)) { filter_none(list, record => last.has(record.rank)) }
   }
 }

@@ -77,7 +77,6 @@ fn apportion(count: Size, room: [Size]) -> List<Size> {
 
     var best = 0
     for node in 1..room.size {
-      invariant 0 <= best < room.size
       invariant every other in 0..node {
         room[best] * (shares[other] + 1) >= room[other] * (shares[best] + 1)
       }
@@ -119,10 +118,6 @@ proof fn stretches_between(
 
   prove every j in 0..points.size {
     every i in 0..j { points[i] < points[j] }
-  }
-
-  prove every i, rank in points {
-    (part.start < rank and part.ends_after(rank)) == (first <= i < after - 1)
   }
 
   prove every n in 0..=points.size {

@@ -120,12 +120,6 @@ fn pieces_held(statuses: [Status]) -> List<Piece> {
       }
     }
 
-    invariant every source: Input {
-      count_in(held, source) == statuses[..done].sum(
-        earlier => earlier.holdings.sum(holding => source.sorted_in(holding.interval).size)
-      )
-    }
-
     held.append(status.holdings.map(holding => Piece {
       interval: holding.interval,
       owner: status.node,
