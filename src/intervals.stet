@@ -25,6 +25,10 @@ pub spec fn Interval.is_apart_from(self, other: Interval) -> Bool {
   @precedes(other) or other.precedes(self)
 }
 
+pub proof fn apart_intervals_share_no_rank(a: Interval, b: Interval, rank: Rank) {
+  claim if a.is_apart_from(b) { not (a.has(rank) and b.has(rank)) }
+}
+
 // True if no interval is empty or runs backward, and each precedes all of the later ones.
 pub spec fn are_in_order(list: [Interval]) -> Bool {
   every later, interval in list {
