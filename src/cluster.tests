@@ -134,6 +134,24 @@ test "two leaders with plans of their own come to agree" {
   expect checked_sort(lines_of(:shuffled, 300), 2, setup).totals.plans >= 3
 }
 
+test "a node that's cut off, however late, has to be back before its piece is collected" {
+  lines = lines_of(:shuffled, 40)
+  node = each(0, 1)
+  for from in 0..checked_sort(lines, 2, setup_of([22, 22])).ticks {
+    outages = Schedule { cut_offs: [Outage { node, from, until: 300 }] }
+    expect checked_sort(lines, 2, Setup { ..setup_of([22, 22]), outages }).ticks > 300
+  }
+}
+
+test "nothing gets to a node that's cut off, or from it" {
+  outages = Schedule { cut_offs: [Outage { node: each(0, 1), from: 0, until: none }] }
+  totals =
+    checked_sort(lines_of(:shuffled, 9), 1, Setup { ..setup_of([10, 10], perfect), outages }).totals
+
+  // The two messages of the last tick are still on the way.
+  expect totals.control.undeliverable == totals.control.sent - 2
+}
+
 test "the sort finishes on a network that loses nine messages in ten" {
   terrible = Conditions { loss: 90, duplication: 50, max_delay: 9 }
   _ = checked_sort(lines_of(each(Shape.all), 100), 5, setup_of([30, 50, 45], terrible))

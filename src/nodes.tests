@@ -47,6 +47,13 @@ test "the leader announces a plan once it has every sample" {
     and plan.pieces.map(piece => (piece.interval.start.key, piece.owner)) == [("", 0), ("e", 1)]
 }
 
+test "a node keeps its sample only until it has a plan" {
+  var node = node_of(1)
+  expect node.status_at(0) is :status(before) and before.sample.size == 4
+  _ = node.deliver(1, plan_of(1, everything))
+  expect node.status_at(2) is :status(after) and after.sample.is_empty()
+}
+
 test "a plan that arrives after a newer one is ignored" {
   var node = node_of(1)
   _ = node.deliver(1, plan_of(2, span("c", "")))

@@ -63,6 +63,11 @@ test "what an overflowing node gave up goes to the others" {
   ]) == "plan 2 read by [0, 1, 2]: <0>b b<1>c c<2>d d<1>e e<2>"
 }
 
+test "room that one gap has taken isn't offered again for the next" {
+  expect revised([status(0, 40, [complete("b", "f", 40)]), status(1, 12, []), status(2, 11, [])])
+    == "plan 2 read by [0, 1, 2]: <1>b b<0>f f<2>"
+}
+
 test "a gap stays open while nobody has room" {
   full = [status(0, 20, [complete("", "c", 20)]), status(1, 10, [complete("c", "d", 10)])]
   expect revised(full + [status(2, 0, [])]) == "wait"
