@@ -6,7 +6,8 @@
   node reads its own share, and the others take that share over while it's down.
 - **What counts against a storage limit?** Records, whatever their length: those that a node keeps,
   and those that it has in hand to sort or to merge. Its bookkeeping doesn't count, which is the
-  sample of keys, the plan and a note of which batches have arrived.
+  sample of keys, the plan and a note of which batches have arrived. Nor does a batch that it has
+  cut from a run, which is on the network from then on.
 - **Does an overflowing receiver give up its whole interval?** No. It keeps a lower part that fits,
   and the rest is divided among the others.
 
@@ -18,6 +19,7 @@
 5. A flood of identical keys can be divided among several nodes.
 6. If the nodes that survive have room for the input, the sort finishes. If they don't, it says so
    and gives no pieces.
+7. No plan has pieces that overlap.
 
 ## Other rules
 - The input has to be UTF-8. Keys are compared byte by byte, so "10" comes before "9". A line with no

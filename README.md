@@ -37,25 +37,44 @@ src/nodes.stet has the rules that each node follows, and src/cluster.stet drives
 5. A receiver that overflows gives up the top of its interval, and one that falls silent loses all of
    it. The leader divides what's left unowned among the nodes that have room.
 
-The simulation runs in one process. A million records take about 2 s and 450 MB on 4 nodes, 5 s on
+The simulation runs in one process. A million records take about 2 s and 300 MB on 4 nodes, 4 s on
 100, and 40 s on 300, since the messages grow with the square of the number of nodes.
 
 ## What's proved, and what isn't
-**Proved:**
-- A node's storage never keeps more than its room, and with the run or batch in hand never exceeds
-  its capacity. That a run or a batch fits the space set aside for it is checked on every call.
-- Each batch that a node sends has exactly the input's records of its run and interval. Batches are
-  cut in sorted order.
-- Given such batches, in any order and any number of times, and any plans or statuses at all, what a
-  node holds for an interval is exactly that interval's records from the runs that it has taken in.
-  Once that's every run, it's the sorted input for that interval.
-- The order is by key, with equal keys in their original order.
-- Dividing an interval gives pieces that join end to end, from its start to its end.
+**Proved,** for every input, seed and schedule of outages, of any sort that finishes or is refused:
+- Read in order, the pieces are the input sorted by key, with each record once and equal keys in
+  their original order. This follows from the nodes' rules, and nothing checks it as the program
+  runs. The proof starts from the parsed records and stops before they're printed.
+- Every batch on the network has exactly the input's records of its run and interval. However late
+  or often it arrives, a node holds exactly its interval's records from the runs that it has taken in.
+- No plan has a piece that's empty or overlaps another, even with two leaders or one that restarts.
+- What a node's storage keeps, plus the run or batch in hand, never exceeds the node's capacity. Its
+  peak is the most that this has come to, and the totals keep that across a crash. The compiler
+  checks that a node takes nothing from the input except through its storage, and one sample of keys.
+- Dividing an interval gives pieces that join end to end and go only to nodes with room to spare.
+  The sampled records cut it into stretches, even if their keys are all the same, and no node gets a
+  whole stretch less than its proportion of the spare room.
+- A sort is refused only if the nodes that are never lost for good can't hold the input, or there
+  are none. One that finishes had room on its last tick.
 
-**Checked on every run:** the pieces, read in order, are the whole sorted input. The program panics
-rather than print anything else. That the leader's pieces pass this check is only tested.
+The claims about the whole sort are on `sort` in src/cluster.stet. src/history.stet and
+src/coverage.stet, which are only proofs, say why they hold.
 
-**Only tested:** that the sort finishes whenever the survivors have room, even with none to spare;
-that shares follow capacity, even in a flood; the choice of leader; the simulated network; the
-totals; and reading and printing lines. The tests crash each node at every tick of a small sort,
-generate clusters and faults, and compare the built program with the system's stable sort.
+**Checked as it runs:** indexes, arithmetic, and conditions such as that each node can hold a run.
+One that failed would be a panic, with no pieces. That none ever fails is only tested.
+
+**Only tested:**
+- That a sort ends at all. The tests have it finish whenever the survivors have room, even with none
+  to spare, and be refused with one record more.
+- That the sample is a fair one and the leader estimates spare room well, so that shares of the
+  records follow capacity, even in a flood.
+- That the printed peak matches a count made from outside the nodes, and that it's no less than the
+  output that's credited to the node.
+- The choice of leader, the network's losses and delays, crashes and cut-offs, the other totals, the
+  options, and reading and printing lines.
+
+The tests crash each node at every tick of a small sort, generate clusters and faults, and compare
+the built program with the system's stable sort.
+
+**Neither:** that a node keeps no copy of a run or a batch outside its storage. None does today, but
+no claim or test would count one.
