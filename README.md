@@ -38,7 +38,7 @@ src/nodes.stet has the rules that each node follows, and src/cluster.stet drives
    it. The leader divides what's left unowned among the nodes that have room.
 
 The simulation runs in one process. A million records take about 2 s and 300 MB on 4 nodes, 4 s on
-100, and 40 s on 300, since the messages grow with the square of the number of nodes.
+100, and 25 s on 300, since the messages grow with the square of the number of nodes.
 
 ## What's proved, and what isn't
 **Proved,** for every input, seed and schedule of outages, of any sort that finishes or is refused:
