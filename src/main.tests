@@ -130,6 +130,14 @@ test "a sort that can't finish gives no pieces" with scenarios {
   })
 }
 
+test "the default batch leaves room for an input that only just fits" with scenarios {
+  input = List.filled_by(400, number => "{number.zero_pad(3)}\n").join("")
+  nodes = each("--nodes 201,201", "--nodes 201,201,900 --crash 2@20")
+  with_tool(() => {
+    expect run_command("{nodes} --show records", input: input) == CommandResult { stdout: input }
+  })
+}
+
 test "refuses input that it can't read" with scenarios {
   with_tool(() => {
     expect run_command("x --nodes 9") == refusal(2, "\"x\": no such file or folder")
