@@ -61,11 +61,11 @@ pub spec fn Setup.has_room_for(self, source: Input) -> Bool {
 }
 
 // The room in those of the first `count` nodes that haven't been lost for good by `now`.
-pub spec fn Setup.room_at(self, now: Int, source: Input, count: Int) -> Int {
+pub spec fn Setup.room_at(self, now: Int, run_size: Int, count: Int) -> Int {
   require 0 <= count <= @capacities.size
 
   range_list(0, count).sum(id => {
-    if @outages.survives_to(id, now) { @capacities[id] - source.run_size } else { 0 }
+    if @outages.survives_to(id, now) { @capacities[id] - run_size } else { 0 }
   })
 }
 
@@ -118,7 +118,8 @@ pub fn sort(source: Input, setup: Setup) -> Outcome {
   // A sort is only refused if the survivors lack room. That it otherwise ends is only tested.
   claim if setup.has_room_for(source) { never fails }
   claim if succeeds {
-    setup.room_at(result.ticks - 1, source, setup.capacities.size) >= source.contents().size
+    setup.room_at(result.ticks - 1, source.run_size, setup.capacities.size)
+      >= source.contents().size
   }
 
   // A node gets records from the input only through its storage, apart from its one sample of keys.
@@ -144,7 +145,7 @@ pub fn sort(source: Input, setup: Setup) -> Outcome {
 fn hopeless(source: Input, setup: Setup, now: Size) -> Failure? {
   proved require setup.capacities.all(capacity => capacity >= source.run_size)
   spec is_any_left = any id in 0..setup.capacities.size { setup.outages.survives_to(id, now) }
-  spec room_left = setup.room_at(now, source, setup.capacities.size)
+  spec room_left = setup.room_at(now, source.run_size, setup.capacities.size)
   claim match result {
     none => is_any_left and room_left >= source.contents().size
     :no_nodes_left => not is_any_left
@@ -155,7 +156,7 @@ fn hopeless(source: Input, setup: Setup, now: Size) -> Failure? {
 
   var survivors = 0, room = i128(0)
   for id, capacity in setup.capacities {
-    invariant room == setup.room_at(now, source, id)
+    invariant room == setup.room_at(now, source.run_size, id)
     invariant (survivors > 0) == any earlier in 0..id { setup.outages.survives_to(earlier, now) }
 
     if setup.outages.is_gone_for_good(id, now) { continue }

@@ -58,6 +58,13 @@ pub NodeList is FromText {
 // By default a run is about what a node reads in one tick, but at most a twentieth of the smallest
 // node, since each node has to set that much aside.
 pub fn Options.run_size(self, record_count: Size) -> RunSize {
+  // The default never gets a sort refused, on any tick, that the smallest batch would let go on.
+  claim every now: Size {
+    if @batch is none and @setup().room_at(now, 1, @nodes.capacities.size) >= record_count {
+      @setup().room_at(now, result, @nodes.capacities.size) >= record_count
+    }
+  }
+
   if @batch is some(size) { return size }
   capacities = @nodes.capacities
   one_tick = record_count.ceil_div(capacities.size * cluster.ticks_per_share)
