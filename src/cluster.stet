@@ -3,7 +3,7 @@ import random
 import ./coverage { contents_of }
 import ./dividing { NodeId, Piece, intervals_of }
 import ./history { History }
-import ./input { Input }
+import ./input { Input, RunSize }
 import ./intervals { are_in_order }
 import ./network { Conditions, Envelope, Network }
 import ./nodes { Config, Node, Outbox }
@@ -67,6 +67,19 @@ pub spec fn Setup.room_at(self, now: Int, run_size: Int, count: Int) -> Int {
   range_list(0, count).sum(id => {
     if @outages.survives_to(id, now) { @capacities[id] - run_size } else { 0 }
   })
+}
+
+pub fn Setup.room_left(self, now: Size, run_size: RunSize) -> i128 {
+  claim result == @room_at(now, run_size, @capacities.size)
+
+  var room = i128(0)
+  for id, capacity in @capacities {
+    invariant room == @room_at(now, run_size, id)
+
+    if not @outages.is_gone_for_good(id, now) { room += capacity - run_size }
+  }
+
+  room
 }
 
 type Cluster {
@@ -154,17 +167,15 @@ fn hopeless(source: Input, setup: Setup, now: Size) -> Failure? {
 
   claim if setup.has_room_for(source) { result is none }
 
-  var survivors = 0, room = i128(0)
-  for id, capacity in setup.capacities {
-    invariant room == setup.room_at(now, source.run_size, id)
+  var survivors = 0
+  for id in 0..setup.capacities.size {
     invariant (survivors > 0) == any earlier in 0..id { setup.outages.survives_to(earlier, now) }
 
-    if setup.outages.is_gone_for_good(id, now) { continue }
-    survivors += 1
-    room += capacity - source.run_size
+    if not setup.outages.is_gone_for_good(id, now) { survivors += 1 }
   }
 
   if survivors == 0 { return :no_nodes_left }
+  room = setup.room_left(now, source.run_size)
   if room < source.record_count() { :too_little_room(Size(room)) } else { none }
 }
 

@@ -56,7 +56,8 @@ pub NodeList is FromText {
 }
 
 // By default a run is about what a node reads in one tick, but at most a twentieth of the smallest
-// node, since each node has to set that much aside.
+// node, since each node has to set that much aside. It's halved for as long as that would leave too
+// little room for an input that could fit.
 pub fn Options.run_size(self, record_count: Size) -> RunSize {
   // The default never gets a sort refused, on any tick, that the smallest batch would let go on.
   claim every now: Size {
@@ -68,7 +69,14 @@ pub fn Options.run_size(self, record_count: Size) -> RunSize {
   if @batch is some(size) { return size }
   capacities = @nodes.capacities
   one_tick = record_count.ceil_div(capacities.size * cluster.ticks_per_share)
-  max(min(one_tick, (capacities.min() else never) / 20), 1)
+  var size = max(min(one_tick, (capacities.min() else never) / 20), 1)
+  setup = @setup()
+  ticks = setup.outages.turning_points()
+  while ticks.any(tick => setup.room_left(tick, size) < record_count <= setup.room_left(tick, 1)) {
+    size /= 2
+  }
+
+  size
 }
 
 pub fn Options.setup(self) -> Setup {

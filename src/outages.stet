@@ -62,3 +62,28 @@ pub fn Schedule.is_gone_for_good(self, node: NodeId, now: Size) -> Bool {
 
   (@crashes + @cut_offs).any(outage => outage.affects(node, now) and outage.until is none)
 }
+
+// Returns tick 0, and each tick on which an outage begins.
+pub fn Schedule.turning_points(self) -> List<Size> {
+  // Nobody is lost on any other tick.
+  claim every now: Size {
+    any tick in result {
+      every node: Int { @survives_to(node, tick) == @survives_to(node, now) }
+    }
+  }
+
+  outages = @crashes + @cut_offs
+  var ticks: List<Size> = [0]
+  for done, outage in outages {
+    invariant every now: Size {
+      any tick in ticks {
+        tick <= now
+          and every earlier in outages[..done] { earlier.from <= tick or earlier.from > now }
+      }
+    }
+
+    ticks.push(outage.from)
+  }
+
+  ticks
+}
