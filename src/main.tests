@@ -138,6 +138,15 @@ test "the default batch leaves room for an input that only just fits" with scena
   })
 }
 
+test "one tiny node doesn't make the others send a batch for each record" with scenarios {
+  input = List.filled_by(3000, number => "{number.zero_pad(4)}\n").join("")
+  with_tool(() => {
+    summary = run_command("--nodes 2000,2000,2 --show summary", input: input).stdout
+    row = summary.lines().first_where(line => line.starts_with("batches ")) else never
+    expect row.words().get(1)?.replace(",", "").to_int() is some(sent) and sent < 1000
+  })
+}
+
 test "refuses input that it can't read" with scenarios {
   with_tool(() => {
     expect run_command("x --nodes 9") == refusal(2, "\"x\": no such file or folder")
