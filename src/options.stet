@@ -66,6 +66,15 @@ pub fn Options.run_size(self, record_count: Size) -> RunSize {
     }
   }
 
+  // However uneven the nodes are, the runs are few, unless the input needs the room.
+  spec most_runs = @nodes.capacities.size * cluster.ticks_per_share
+  spec is_roomy = every now: Size {
+    @setup().room_at(now, max(record_count.ceil_div(most_runs), 1), @nodes.capacities.size)
+      >= record_count
+  }
+
+  claim if @batch is none and is_roomy { record_count <= result * most_runs }
+
   if @batch is some(size) { return size }
   capacities = @nodes.capacities
   one_tick = record_count.ceil_div(capacities.size * cluster.ticks_per_share)
