@@ -25,9 +25,10 @@
 - The input has to be UTF-8. Keys are compared byte by byte, so "10" comes before "9". A line with no
   tab is all key, a blank line is a record, and a carriage return is kept as part of its line.
 - Each node sets aside one batch's worth of its capacity for the records in hand, and the rest is its
-  room. The default batch is a hundredth of a node's share of the input, but at most a twentieth of
-  the smallest node, and at least one record. It's halved until the input fits, on the fewest
-  surviving nodes that could hold it with a batch of 1.
+  room. The default batch is a hundredth of a node's share of the input, rounded up. It's halved until
+  the input fits, on the fewest surviving nodes that could hold it with a batch of 1.
+- A node that can't hold the default batch sits out. It has no room, the others take it to have
+  crashed, and their messages to it count as undeliverable. A `--batch` has to fit every node.
 - A node that crashes forgets everything, including finished pieces. One that's cut off keeps running,
   but its pieces can't be collected until it's back.
 - An outage with no end is for good. The sort is refused on the tick that such outages leave too

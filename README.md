@@ -60,7 +60,7 @@ The simulation runs in one process. A million records take about 2 s and 300 MB 
 The claims about the whole sort are on `sort` in src/cluster.stet. src/history.stet and
 src/coverage.stet, which are only proofs, say why they hold.
 
-**Checked as it runs:** indexes, arithmetic, and conditions such as that each node can hold a run.
+**Checked as it runs:** indexes, arithmetic, and conditions such as that a run exists.
 One that failed would be a panic, with no pieces. That none ever fails is only tested.
 
 **Only tested:**

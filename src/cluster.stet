@@ -28,7 +28,7 @@ pub data Setup {
 
 pub data SortedPiece { owner: NodeId, records: List<Record> }
 
-pub type Action = crashed | restarted | overflowed | announced(Frozen<Plan>)
+pub type Action = sat_out | crashed | restarted | overflowed | announced(Frozen<Plan>)
 
 pub data Milestone { tick: Size, node: NodeId, action: Action }
 
@@ -56,8 +56,11 @@ pub type Failure = no_nodes_left | too_little_room(room: Size)
 pub spec fn Setup.has_room_for(self, source: Input) -> Bool {
   ids = range_list(0, @capacities.size)
   ids.any(id => @outages.survives(id))
-    and ids.sum(id => if @outages.survives(id) { @capacities[id] - source.run_size } else { 0 })
-      >= source.contents().size
+    and ids.sum(id => if @outages.survives(id) {
+      max(@capacities[id] - source.run_size, 0)
+    } else {
+      0
+    }) >= source.contents().size
 }
 
 // The room in those of the first `count` nodes that haven't been lost for good by `now`.
@@ -65,7 +68,7 @@ pub spec fn Setup.room_at(self, now: Int, run_size: Int, count: Int) -> Int {
   require 0 <= count <= @capacities.size
 
   range_list(0, count).sum(id => {
-    if @outages.survives_to(id, now) { @capacities[id] - run_size } else { 0 }
+    if @outages.survives_to(id, now) { max(@capacities[id] - run_size, 0) } else { 0 }
   })
 }
 
@@ -76,7 +79,7 @@ pub fn Setup.room_left(self, now: Size, run_size: RunSize) -> i128 {
   for id, capacity in @capacities {
     invariant room == @room_at(now, run_size, id)
 
-    if not @outages.is_gone_for_good(id, now) { room += capacity - run_size }
+    if not @outages.is_gone_for_good(id, now) { room += max(capacity - run_size, 0) }
   }
 
   room
@@ -86,7 +89,7 @@ type Cluster {
   setup: Setup,
   config: Config,
   rng: random.Rng,
-  nodes: List<Node?>,  // A node is none while it's down.
+  nodes: List<Node?>,  // A node is none while it's down, or if it sits out.
   network: Network,
   totals: Totals,
   timeline: List<Milestone> = [],
@@ -118,9 +121,10 @@ spec fn Cluster.is_sound(self, source: Input) -> Bool {
     }
 }
 
-// Sorts the input. Each node has to be able to hold a run.
+// Sorts the input. A node that can't hold a run sits out, and the others take it to have crashed.
 pub fn sort(source: Input, setup: Setup) -> Outcome {
-  require setup.capacities.all(capacity => capacity >= source.run_size)
+  // If there are records, any nodes that have room for them include one that takes part.
+  require source.record_count() > 0 or setup.capacities.all(capacity => capacity >= source.run_size)
   claim if succeeds {
     result.pieces.flat_map(piece => piece.records) == source.contents().sorted()
   }
@@ -156,7 +160,6 @@ pub fn sort(source: Input, setup: Setup) -> Outcome {
 // The nodes can't tell a lost peer from a slow one, and would wait for it forever. So it's the
 // simulation that gives up, once the nodes that are left can't hold the input.
 fn hopeless(source: Input, setup: Setup, now: Size) -> Failure? {
-  proved require setup.capacities.all(capacity => capacity >= source.run_size)
   spec is_any_left = any id in 0..setup.capacities.size { setup.outages.survives_to(id, now) }
   spec room_left = setup.room_at(now, source.run_size, setup.capacities.size)
   claim match result {
@@ -242,7 +245,9 @@ fn Cluster.start_or_stop(edit self, id: NodeId, source: Input) {
   proved require @is_sound(source)
   claim @is_sound(source)
 
-  if @setup.outages.is_down(id, @now) {
+  if @setup.capacities[id] < source.run_size {
+    if @now == 0 { @note(id, :sat_out) }
+  } else if @setup.outages.is_down(id, @now) {
     if @now == 0 or @nodes[id] is not none { @note(id, :crashed) }
     @nodes[id] = none
   } else if @nodes[id] is none {

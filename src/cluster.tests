@@ -77,6 +77,21 @@ test "the sort finishes with no room to spare, and is refused with less" {
   expect checked_sort(lines_of(shape, 301), 5, setup) fails :too_little_room(300)
 }
 
+test "a node that can't hold a run sits out, and its room isn't counted" {
+  node = each(0, 1, 2)
+  var capacities = List.filled(3, Size(55))
+  capacities[node] = each(1, 4)
+  setup = crashing(capacities, [Outage { node: each(0, 1, 2), from: 50, until: 120 }])
+  outcome = checked_sort(lines_of(each(Shape.all), 100), 5, setup)
+  expect outcome.totals.nodes[node] == NodeTotals { capacity: capacities[node] }
+  expect checked_sort(lines_of(:flood, 101), 5, setup) fails :too_little_room(100)
+}
+
+test "a sort is refused when only a node that sits out is left" {
+  setup = crashing([200, 4], [Outage { node: 0, from: 20, until: none }])
+  expect checked_sort(lines_of(:flood, 100), 5, setup) fails :too_little_room(0)
+}
+
 test "one node will do, and so will no records" {
   expect checked_sort(lines_of(:shuffled, 9), 1, setup_of([10])).pieces.size == 1
   expect checked_sort([], 1, setup_of([1, 1])).pieces.is_empty()

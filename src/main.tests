@@ -126,6 +126,10 @@ test "a sort that can't finish gives no pieces" with scenarios {
       1,
       "the input has 8 records, but the surviving nodes have room for 7, after each sets aside 1 for a batch",
     )
+    expect run_command("--nodes 3", input: "k\n".repeat(400)) == refusal(
+      1,
+      "the input has 400 records, but the surviving nodes have room for 2, after each sets aside 1 for a batch",
+    )
     expect run_command("in --nodes 99 --crash 0@3") == refusal(1, "no node survives")
   })
 }
@@ -144,6 +148,8 @@ test "one tiny node doesn't make the others send a batch for each record" with s
     summary = run_command("--nodes 2000,2000,2 --show summary", input: input).stdout
     row = summary.lines().first_where(line => line.starts_with("batches ")) else never
     expect row.words().get(1)?.replace(",", "").to_int() is some(sent) and sent < 1000
+    expect run_command("--nodes 2000,2000,2 --show timeline", input: input).stdout.lines()[0]
+      == "tick 0: node 2 sits out, since it can't hold a batch"
   })
 }
 

@@ -55,9 +55,8 @@ pub NodeList is FromText {
   }
 }
 
-// By default a run is about what a node reads in one tick, but at most a twentieth of the smallest
-// node, since each node has to set that much aside. It's halved for as long as that would leave too
-// little room for an input that could fit.
+// By default a run is about what a node reads in one tick. Each node has to set that much aside, so
+// it's halved for as long as that would leave too little room for an input that could fit.
 pub fn Options.run_size(self, record_count: Size) -> RunSize {
   // The default never gets a sort refused, on any tick, that the smallest batch would let go on.
   claim every now: Size {
@@ -76,10 +75,12 @@ pub fn Options.run_size(self, record_count: Size) -> RunSize {
   claim if @batch is none and is_roomy { record_count <= result * most_runs }
 
   if @batch is some(size) { return size }
-  capacities = @nodes.capacities
-  one_tick = record_count.ceil_div(capacities.size * cluster.ticks_per_share)
-  var size = max(min(one_tick, (capacities.min() else never) / 20), 1)
   setup = @setup()
+
+  // Nothing will help, so have the refusal say how much room there is at best.
+  if setup.room_left(0, 1) < record_count { return 1 }
+
+  var size = max(record_count.ceil_div(setup.capacities.size * cluster.ticks_per_share), 1)
   ticks = setup.outages.turning_points()
   while ticks.any(tick => setup.room_left(tick, size) < record_count <= setup.room_left(tick, 1)) {
     size /= 2

@@ -2,10 +2,10 @@ fn options_for(capacities: Capacities, batch: RunSize? = none) -> Options {
   Options { file: none, nodes: NodeList { capacities }, batch, crash: [], cut_off: [] }
 }
 
-test "the default batch is a tick's reading, unless a node is too small for that" {
+test "the default batch is a tick's reading, even if a node is too small for that" {
   expect options_for([9000, 9000]).run_size(10_000) == 50
-  expect options_for([20_000, 200]).run_size(10_000) == 10
-  expect options_for([20_000, 2]).run_size(10_000) == 1
+  expect options_for([20_000, 200]).run_size(10_000) == 50
+  expect options_for([20_000, 2]).run_size(10_000) == 50
   expect options_for([9000, 9000], batch: 700).run_size(10_000) == 700
 }
 
@@ -13,6 +13,7 @@ test "the default batch is halved until the input fits, with as few nodes as cou
   expect options_for([5050, 5050]).run_size(10_000) == 50
   expect options_for([5049, 5050]).run_size(10_000) == 25
   expect options_for([5001, 5001]).run_size(10_000) == 1
+  expect options_for([10_000, 2]).run_size(10_000) == 1
 
   // The second crash leaves too little room whatever the batch, so it makes no difference.
   crash: List<Outage> = [

@@ -56,6 +56,7 @@ fn outline(plan: Plan) -> Text {
 
 fn timeline_line(milestone: Milestone) -> Text {
   action = match milestone.action {
+    :sat_out => "sits out, since it can't hold a batch"
     :crashed => "crashes"
     :restarted => "restarts"
     :overflowed => "overflows, and gives up the top of an interval"
