@@ -11,4 +11,13 @@ check() {
   cmp in out || { echo "wrong output with: $*"; exit 1; }
 }
 
-check --nodes 70000,70000 --crash 1@30..1000000
+# Whichever node is out, and however, the others finish what they can and wait for its room.
+for outage in --crash --cut-off; do
+  for node in 0 1; do
+    check --nodes 70000,70000 "$outage" "$node@30..1000000"
+  done
+done
+
+# Here batches are still wanted while the nodes wait, for a slow network or a slow one that's lossy.
+check --nodes 70000,70000 --delay 50000
+check --nodes 70000,70000 --delay 5000 --loss 50
