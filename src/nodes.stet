@@ -72,6 +72,8 @@ pub type Node {
   pub readonly plan: Frozen<Plan>? = none,
   duties: List<Duty> = [],
   next_duty: Size = 0,
+  // No run is both due and asked for before this tick. With none, that takes a new request or plan.
+  next_reading: Size? = 0,
   rng: random.Rng,
 }
   claim every method { @id == old @id and @config == old @config }
@@ -251,12 +253,18 @@ fn Node.send_status(edit self, now: Size, edit outbox: Outbox) {
 
   prove status.intervals() == @storage.intervals()
   @broadcast(:status(status), edit outbox)
+  @note_status(now, status)
+}
+
+// Takes in a status, which may be this node's own.
+fn Node.note_status(edit self, now: Size, status: Frozen<Status>) {
   @peers.hear(status, now)
+  if not status.is_complete() { @next_reading = now }
 }
 
 // The leader brings a node that's behind up to date, and any node does that for the leader.
 fn Node.hear(edit self, now: Size, status: Frozen<Status>, edit outbox: Outbox) {
-  @peers.hear(status, now)
+  @note_status(now, status)
   plan = @plan else return
   if status.version >= plan.version { return }
   leader = @peers.leader(now)
@@ -312,6 +320,7 @@ fn Node.follow(edit self, plan: Frozen<Plan>, source: Input) {
     @duties = runs_of(@id, plan.readers, @config.job, source).map(run => Duty { run })
     @rng.shuffle(edit @duties)
     @next_duty = 0
+    @next_reading = 0
   }
 
   @plan = plan
@@ -332,6 +341,7 @@ fn Node.send_batches(edit self, now: Size, source: Input, edit outbox: Outbox) {
         and batch.records.size <= source.run_size)
   }
 
+  if not (@next_reading is some(tick) and tick <= now) { return }
   statuses = @peers.living(now)
   var runs_read = 0
   for _ in 0..@duties.size {
@@ -357,6 +367,9 @@ fn Node.send_batches(edit self, now: Size, source: Input, edit outbox: Outbox) {
     duty.due_at = now + @config.round_trip()
     runs_read += 1
   }
+
+  // Every run has been looked at, and there may be millions, so don't look again on each tick.
+  @next_reading = @duties.filter(duty => duty.due_at > now).map(duty => duty.due_at).min()
 }
 
 // Returns the pieces that are still missing their batch from `run`.
@@ -364,7 +377,7 @@ fn requests_for(run: Size, statuses: [Frozen<Status>]) -> List<Piece> {
   var requests = List<Piece>()
   for status in statuses {
     for holding in status.holdings {
-      if holding.missing[run] {
+      if not holding.is_complete() and holding.missing[run] {
         requests.push(Piece { interval: holding.interval, owner: status.node })
       }
     }

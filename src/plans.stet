@@ -25,7 +25,7 @@ pub data Plan {
 pub data Progress {
   interval: Interval,
   count: Size,
-  missing: List<Bool>,
+  missing: List<Bool>,  // For each run, or empty once the holding is complete.
   missing_count: Size,
   has_overflowed: Bool,
 }
@@ -50,13 +50,15 @@ pub fn Progress.of(holding: Holding) -> Progress {
   Progress {
     interval: holding.interval,
     count: holding.records.size,
-    missing: holding.missing,
+    missing: if holding.is_complete() { [] } else { holding.missing },
     missing_count: holding.missing_count,
     has_overflowed: holding.has_overflowed,
   }
 }
 
 pub fn Progress.is_complete(self) -> Bool { @missing_count == 0 }
+
+pub fn Status.is_complete(self) -> Bool { @holdings.all(holding => holding.is_complete()) }
 
 pub spec fn Status.intervals(self) -> [Interval] { @holdings.map(holding => holding.interval) }
 
@@ -196,7 +198,7 @@ pub fn review(job: Job, current: Plan?, statuses: [Status], leader: NodeId, now:
   if statuses.any(status => status.version != version) { return :wait }
 
   held = in_order(pieces_held(statuses))
-  is_complete = statuses.all(status => status.holdings.all(holding => holding.is_complete()))
+  is_complete = statuses.all(status => status.is_complete())
   count = statuses.sum(status => status.holdings.sum(holding => holding.count))
   if is_complete and count == job.record_count {
     prove every source: Input {
