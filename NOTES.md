@@ -8,6 +8,14 @@
   and those that it has in hand to sort or to merge. Its bookkeeping doesn't count, which is the
   sample of keys, the plan and a note of which batches have arrived. Nor does a batch that it has
   cut from a run, which is on the network from then on.
+- **Should the sample count too?** It doesn't, but it can be far larger than a small node, since
+  every node gets all of the samples with the plan. With 100 lines on 50 nodes of capacity 3, each
+  node has all 100 keys, and a line with no tab is all key. Counting them would mean a smaller sample
+  and more overflows.
+- **Should a nearly full cluster be refused, if sorting on it would be slow?** It isn't. The batch
+  shrinks to fit, which can take minutes. Giving `--batch` gets a quick refusal instead.
+- **Should a long wait be skipped?** It isn't, since the totals count its heartbeats. Waiting 100
+  million ticks for a node takes about 40 s with two nodes, and prints nothing meanwhile.
 - **Does an overflowing receiver give up its whole interval?** No. It keeps a lower part that fits,
   and the rest is divided among the others.
 
@@ -25,12 +33,13 @@
 - The input has to be UTF-8. Keys are compared byte by byte, so "10" comes before "9". A line with no
   tab is all key, a blank line is a record, and a carriage return is kept as part of its line.
 - Each node sets aside one batch's worth of its capacity for the records in hand, and the rest is its
-  room. The default batch is a hundredth of a node's share of the input, rounded up. It's halved until
-  the input fits, on the fewest surviving nodes that could hold it with a batch of 1.
+  room. The default batch is a hundredth of a node's share of the input, rounded up. It's halved
+  until the input fits, on the fewest surviving nodes that could hold it with a batch of 1.
 - A node that can't hold the default batch sits out. It has no room, the others take it to have
   crashed, and their messages to it count as undeliverable. A `--batch` has to fit every node.
 - A node that crashes forgets everything, including finished pieces. One that's cut off keeps running,
-  but its pieces can't be collected until it's back.
+  but its pieces can't be collected until it's back. A message is blocked if either end is cut off
+  when it arrives, whenever it was sent.
 - An outage with no end is for good. The sort is refused on the tick that such outages leave too
   little room, but it waits for a node that's due back, however long that takes.
 - An outage that's set for after the sort has finished never happens.

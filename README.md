@@ -37,8 +37,10 @@ src/nodes.stet has the rules that each node follows, and src/cluster.stet drives
 5. A receiver that overflows gives up the top of its interval, and one that falls silent loses all of
    it. The leader divides what's left unowned among the nodes that have room.
 
-The simulation runs in one process. A million records take about 2 s and 300 MB on 4 nodes, 4 s on
-100, and 25 s on 300, since the messages grow with the square of the number of nodes.
+The simulation runs in one process. A million records take about 1 s and 300 MB on 4 nodes, 3 s on
+100, and 15 s on 300, since the messages grow with the square of the number of nodes. A nearly full
+cluster needs smaller batches and more plans: 100 nodes take 30 s with 0.5% of their capacity to
+spare, and 3 minutes with 0.1%.
 
 ## What's proved, and what isn't
 **Proved,** for every input, seed and schedule of outages, of any sort that finishes or is refused:
@@ -47,18 +49,22 @@ The simulation runs in one process. A million records take about 2 s and 300 MB 
   runs. The proof starts from the parsed records and stops before they're printed.
 - Every batch on the network has exactly the input's records of its run and interval. However late
   or often it arrives, a node holds exactly its interval's records from the runs that it has taken in.
-- No plan has a piece that's empty or overlaps another, even with two leaders or one that restarts.
+- No plan has pieces that overlap, even with two leaders or one that restarts.
 - What a node's storage keeps, plus the run or batch in hand, never exceeds the node's capacity. Its
   peak is the most that this has come to, and the totals keep that across a crash. The compiler
-  checks that a node takes nothing from the input except through its storage, and one sample of keys.
+  checks that a node takes nothing from the input except through its storage, and its sample of keys.
+  The sampled keys, which every node is sent, don't count toward its capacity.
 - Dividing an interval gives pieces that join end to end and go only to nodes with room to spare.
   The sampled records cut it into stretches, even if their keys are all the same, and no node gets a
   whole stretch less than its proportion of the spare room.
-- A sort is refused only if the nodes that are never lost for good can't hold the input, or there
-  are none. One that finishes had room on its last tick.
+- A sort is refused only if the nodes that are never lost for good can't hold the input besides a
+  batch each, or there are none. One that finishes had room on its last tick.
+- Nodes that would have room with `--batch 1` have room with the default batch. If the survivors have
+  room with a batch of a hundredth of a node's share, a tiny node never makes the default smaller.
 
 The claims about the whole sort are on `sort` in src/cluster.stet. src/history.stet and
-src/coverage.stet, which are only proofs, say why they hold.
+src/coverage.stet, which are only proofs, say why they hold. Those about the default batch are in
+src/options.stet.
 
 **Checked as it runs:** indexes, arithmetic, and conditions such as that a run exists.
 One that failed would be a panic, with no pieces. That none ever fails is only tested.
@@ -66,6 +72,7 @@ One that failed would be a panic, with no pieces. That none ever fails is only t
 **Only tested:**
 - That a sort ends at all. The tests have it finish whenever the survivors have room, even with none
   to spare, and be refused with one record more.
+- That a long wait costs little, however many runs the input has.
 - That the sample is a fair one and the leader estimates spare room well, so that shares of the
   records follow capacity, even in a flood.
 - That the printed peak matches a count made from outside the nodes, and that it's no less than the

@@ -123,7 +123,7 @@ spec fn Cluster.is_sound(self, source: Input) -> Bool {
 
 // Sorts the input. A node that can't hold a run sits out, and the others take it to have crashed.
 pub fn sort(source: Input, setup: Setup) -> Outcome {
-  // If there are records, any nodes that have room for them include one that takes part.
+  // An empty input is never refused for lack of room, so it could wait on nodes that all sit out.
   require source.record_count() > 0 or setup.capacities.all(capacity => capacity >= source.run_size)
   claim if succeeds {
     result.pieces.flat_map(piece => piece.records) == source.contents().sorted()
