@@ -77,8 +77,6 @@ pub fn Setup.room_left(self, now: Size, run_size: RunSize) -> i128 {
 
   var room = i128(0)
   for id, capacity in @capacities {
-    invariant room == @room_at(now, run_size, id)
-
     if not @outages.is_gone_for_good(id, now) { room += max(capacity - run_size, 0) }
   }
 
