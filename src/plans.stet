@@ -198,7 +198,7 @@ pub fn review(job: Job, current: Plan?, statuses: [Status], leader: NodeId, now:
   if statuses.any(status => status.version != version) { return :wait }
 
   held = in_order(pieces_held(statuses))
-  is_complete = statuses.all(status => status.is_complete())
+  is_complete = statuses.all(status => status.holdings.all(holding => holding.is_complete()))
   count = statuses.sum(status => status.holdings.sum(holding => holding.count))
   if is_complete and count == job.record_count {
     prove every source: Input {
