@@ -1,40 +1,64 @@
 # Notes
 
 ## Open questions
-- **Where does the input live?** The spec lets a node crash and still wants every record, so the
-  input can't live on the nodes alone. It's in a shared, read-only store that doesn't fail. Each
-  node reads its own share, and the others take that share over while it's down.
-- **What counts against a storage limit?** Records, whatever their length: those that a node keeps,
-  and those that it has in hand to sort or to merge. Its bookkeeping doesn't count, which is the
-  sample of keys, the plan and a note of which batches have arrived. Nor does a batch that it has
-  cut from a run, which is on the network from then on.
-- **Should the sample count too?** It doesn't, but it can be far larger than a small node, since
-  every node gets all of the samples with the plan. With 100 lines on 50 nodes of capacity 3, each
-  node has all 100 keys, and a line with no tab is all key. Counting them would mean a smaller sample
-  and more overflows.
-- **Should a nearly full cluster be refused, if sorting on it would be slow?** It isn't. The batch
-  shrinks to fit, which can take minutes. Giving `--batch` gets a quick refusal instead.
-- **Should a long wait be skipped?** It isn't, since the totals count its heartbeats. Waiting 100
-  million ticks for a node takes about 40 s with two nodes, and prints nothing meanwhile.
-- **Does an overflowing receiver give up its whole interval?** No. It keeps a lower part that fits,
-  and the rest is divided among the others.
+- **Is a key's name a bad option when the input is empty?** It is, even with `--header`, since an
+  empty input has no header. So a job that sorts by name exits with 2 on an export of no bytes. One
+  with just a header sorts.
+- **Does a heading show the carriage return after a number?** No, since it's no part of that key. In
+  a text key it shows as U+FFFD, as any control character does.
 
 ## Rules that must always hold
-1. Read in order, the pieces contain every input record exactly once.
-2. The records come out in order of key, and equal keys stay in their original order.
+1. Whatever the keys, nodes and faults, the pieces contain every input record exactly once, with its
+   line unchanged.
+2. Read in order, the pieces are in the order that the keys give. Records that tie on every key stay
+   in their original order, also with `:desc`.
 3. No node ever holds more records than its storage limit.
 4. A batch that's late, repeated or cut for an old interval never adds or hides a record.
-5. A flood of identical keys can be divided among several nodes.
+5. Records that tie on every key are a flood, however their numbers are written, and can be divided
+   among several nodes.
 6. If the nodes that survive have room for the input, the sort finishes. If they don't, it says so
    and gives no pieces.
 7. No plan has pieces that overlap.
+8. Numbers are ordered by their exact value, however long they are and however they're written.
+9. The header is never sorted among the records, and never costs a node any room.
 
 ## Other rules
-- The input has to be UTF-8. Keys are compared byte by byte, so "10" comes before "9". A line with no
-  tab is all key, a blank line is a record, and a carriage return is kept as part of its line.
+- The input has to be UTF-8. A blank line is a record, and a carriage return is kept as part of its
+  line.
+- Tabs separate columns, and quotes mean nothing special. A column that a line doesn't reach is empty.
+- Text is compared byte by byte, so "10" comes before "9", and a prefix before the longer text.
+  `:desc` reverses that key alone, so empty text then comes last.
+- A number is an optional sign, digits 0 to 9, and optionally a point and more digits. An empty one is
+  missing. Missing numbers tie, and come last in both directions.
+- Anything else in a number column is bad input, even where an earlier key would decide. The message
+  gives the first such line, and the text of its first such key.
+- One carriage return that ends a line is ignored when reading a number or a column's name, but is
+  part of a text key. A byte order mark that starts the header isn't part of the first name. Without
+  `--header`, it's part of the first record's first column.
+- A key's COLUMN is what's left after taking off a final `:desc`, and then a final `:number`. If it's
+  all digits, it's a position, however large. Otherwise it's a name, matched exactly.
+- These are bad options, and the message quotes the key: an empty COLUMN, position 0, a position
+  beyond the header's columns, a name with no header, and a name that the header lacks or has twice.
+- Bad options and bad input print nothing on standard output, and come before any refusal for lack of
+  room.
+- The header is in no total, but line numbers count it everywhere. An empty input has no header, and a
+  blank first line is a header with one column.
+- `--show records` prints the header first, even if no records follow, and `--show all` begins with
+  `header: ` and that line. The summary and the timeline leave it out, and a refused sort prints nothing.
+- Headings and the timeline's dividing points show all of a record's keys, in key order, as its line
+  has them.
+- The input is in a shared, read-only store that doesn't fail. Each node reads its own share, and the
+  others take that share over while it's down.
+- A storage limit counts records, whatever their length: those that a node keeps, and those that it
+  has in hand to sort or to merge. Its bookkeeping doesn't count, which is the plan and a note of which
+  batches have arrived. Nor does a batch that it has cut from a run, which is on the network by then.
+- The sample of keys is bookkeeping too, and doesn't count against capacity. Every node gets all of the
+  samples with the plan, which can be far more than a small node could hold as records.
 - Each node sets aside one batch's worth of its capacity for the records in hand, and the rest is its
   room. The default batch is a hundredth of a node's share of the input, rounded up. It's halved
   until the input fits, on the fewest surviving nodes that could hold it with a batch of 1.
+- A nearly full cluster isn't refused for being slow. The batch shrinks to fit, which can take minutes.
+  Giving `--batch` gets a quick refusal instead.
 - A node that can't hold the default batch sits out. It has no room, the others take it to have
   crashed, and their messages to it count as undeliverable. A `--batch` has to fit every node.
 - A node that crashes forgets everything, including finished pieces. One that's cut off keeps running,
@@ -42,9 +66,13 @@
   when it arrives, whenever it was sent.
 - An outage with no end is for good. The sort is refused on the tick that such outages leave too
   little room, but it waits for a node that's due back, however long that takes.
+- A long wait isn't skipped, since the totals count its heartbeats. Waiting 100 million ticks for a
+  node takes about 40 s with two nodes, and prints nothing meanwhile.
 - An outage that's set for after the sort has finished never happens.
 - A node is presumed to have crashed after a silence of eight times `--delay`. Each time that turns
   out to be wrong, or the node comes back, the wait for that node doubles.
 - A node may own several pieces, or none. Pieces with no records aren't listed.
+- A receiver that overflows keeps a lower part of its interval that fits, and the rest is divided among
+  the others.
 - A node that overflowed may be given part of that interval back, but only after it has finished
   the part that it kept and still has room.
