@@ -31,7 +31,7 @@ fn setup_of(capacities: Capacities, conditions: Conditions = rough) -> Setup {
 // Sorts the lines, and checks the spec's rules without the program's own idea of the order.
 fn checked_sort(lines: [Text], run_size: input.RunSize, setup: Setup) -> Outcome {
   outcome = sort(Input(records.parse(lines.join("\n")), run_size), setup)
-  output = outcome.pieces.flat_map(piece => piece.records.map(record => record.line()))
+  output = outcome.pieces.flat_map(piece => piece.records.map(record => record.line().utf8_lossy()))
   expect output == lines.sorted_by(line => line[..4])
 
   totals = outcome.totals

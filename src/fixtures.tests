@@ -7,9 +7,11 @@ pub fn records_of(keys: Str) -> List<Record> {
   records.parse(keys.char_list().map(key => "{key}\n").join(""))
 }
 
-pub fn keys_of(found: [Record]) -> Text { found.map(record => record.rank.key).join("") }
+pub fn keys_of(found: [Record]) -> Text {
+  found.map(record => record.rank.key.utf8_lossy()).join("")
+}
 
-pub fn rank(key: Str, position: Size = 0) -> Rank { Rank { key, position } }
+pub fn rank(key: Str, position: Size = 0) -> Rank { Rank { key: key.bytes, position } }
 
 // The interval of the keys from `start` up to `end`, or with no end if that's "".
 pub fn span(start: Str, end: Str) -> Interval {

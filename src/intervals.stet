@@ -4,7 +4,7 @@ import ./records { Rank }
 // The ranks from `start` up to but not including `end`. With no end, it has all the higher ranks.
 pub data Interval { start: Rank, end: Rank? }
 
-pub const everything = Interval { start: Rank { key: "", position: 0 }, end: none }
+pub const everything = Interval { start: Rank { key: [], position: 0 }, end: none }
 
 claim every rank: Rank { everything.has(rank) }
 

@@ -44,7 +44,8 @@ test "the leader announces a plan once it has every sample" {
   expect leader.tick(0).events.is_empty()
   _ = leader.deliver(1, other.status_at(0))
   expect leader.tick(2).events is [:announced(plan)]
-    and plan.pieces.map(piece => (piece.interval.start.key, piece.owner)) == [("", 0), ("e", 1)]
+    and plan.pieces.map(piece => (piece.interval.start.key.utf8_lossy(), piece.owner))
+      == [("", 0), ("e", 1)]
 }
 
 test "a node keeps its sample only until it has a plan" {

@@ -33,7 +33,8 @@ fn outline(decision: Decision) -> Text {
 
   var text = copy word
   for piece in pieces {
-    text.add(" {piece.interval.start.key}<{piece.owner}>{piece.interval.end?.key else ""}")
+    end = piece.interval.end?.key.utf8_lossy() else ""
+    text.add(" {piece.interval.start.key.utf8_lossy()}<{piece.owner}>{end}")
   }
 
   text

@@ -1,29 +1,37 @@
 // Records, and the order that they're sorted in.
+import ./keys { SortKey }
 
 // Where a record belongs in the output. The position in the input settles ties, so no two records
 // have the same rank. That keeps equal keys in their original order, and lets a dividing point fall
-// in the middle of a flood of them.
-pub data Rank { key: Text, position: Size }
+// in the middle of a flood of them. `key` is the code for all of the record's keys.
+pub data Rank { key: List<u8>, position: Size }
 
 Rank is Ordered
 
-// One line of the input. `rest` is what follows the key, including the tab.
-pub data Record { rank: Rank, rest: Text }
+// One line of the input. If the line starts with its key's code, as it always does by default,
+// `rest` is just what follows, so that a long key isn't kept twice. Otherwise it's the whole line.
+pub data Record { rank: Rank, starts_with_key: Bool, rest: List<u8> }
 
 Record is Ordered
 
-pub fn Record.line(self) -> Text { "{@rank.key}{@rest}" }
+fn Record.new(take rank: Rank, line: [u8]) -> Record {
+  starts_with_key = line.starts_with(rank.key)
+  rest = if starts_with_key { line[rank.key.size..] } else { line }
+  Record { rank, starts_with_key, rest }
+}
 
-// Reads a record from each line. Its key is the text before the first tab, or else the whole line.
-pub fn parse(text: Str) -> List<Record> {
+pub fn Record.line(self) -> List<u8> {
+  if @starts_with_key { @rank.key + @rest } else { @rest }
+}
+
+// Reads a record from each line.
+pub fn parse(text: Str, sort_keys: [SortKey] = keys.first_column) -> List<Record> {
   claim every position, record in result { record.rank.position == position }
 
   var records = List<Record>()
   if text.is_empty() { return records }
   for line in text.trim_suffix("\n").split('\n') {
-    key_size = line.find_or_end('\t')
-    rank = Rank { key: line[..key_size], position: records.size }
-    records.push(Record { rank, rest: line[key_size..] })
+    records.push(Record(Rank { key: keys.encode(sort_keys, line), position: records.size }, line))
   }
 
   records

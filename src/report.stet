@@ -21,7 +21,7 @@ pub fn write(outcome: Outcome, detail: Detail, add: fn([u8]) fails io.Error) {
     if detail is not :records { add(heading(index + 1, piece)) }
     if detail is :summary { continue }
     indent = if detail is :all { "  " } else { "" }
-    for record in piece.records { add("{indent}{record.line()}\n") }
+    for record in piece.records { add(concat([indent, record.line(), "\n"])) }
   }
 
   if detail is :records { return }
@@ -31,7 +31,7 @@ pub fn write(outcome: Outcome, detail: Detail, add: fn([u8]) fails io.Error) {
 
 // The line number shows where a flood of one key was divided.
 fn describe(rank: Rank) -> Text {
-  "\"{printf.replace_control_chars(rank.key)}\" (line {rank.position + 1})"
+  "\"{printf.replace_control_chars(rank.key.utf8_lossy())}\" (line {rank.position + 1})"
 }
 
 fn heading(number: Size, piece: SortedPiece) -> Text {

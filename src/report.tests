@@ -1,5 +1,5 @@
 import ./dividing { Piece, Sample }
-import ./fixtures { span }
+import ./fixtures { rank, span }
 
 test "a plan's outline shows each stretch that nobody owns" {
   pieces: List<Piece> = [
@@ -12,5 +12,5 @@ test "a plan's outline shows each stretch that nobody owns" {
 }
 
 test "a key in a heading can't send controls to the terminal" {
-  expect describe(Rank { key: "a\rb", position: 4 }) == "\"a�b\" (line 5)"
+  expect describe(rank("a\rb", 4)) == "\"a�b\" (line 5)"
 }
