@@ -1,5 +1,6 @@
 import ./outages { Outage }
 import ./report
+import ./tables { Layout }
 
 const perfect = Conditions { loss: 0, duplication: 0, max_delay: 1 }
 const rough = Conditions { loss: 20, duplication: 20, max_delay: 5 }
@@ -45,6 +46,9 @@ fn checked_sort(lines: [Text], run_size: input.RunSize, setup: Setup) -> Outcome
       + totals.batches.undeliverable
       + totals.receipts.values().sum()
       + totals.batches_in_flight
+
+  // This panics unless every dividing point of every plan is a record that can be shown.
+  report.write(outcome, Layout {}, :timeline, _ => {})
   outcome
 }
 
@@ -210,7 +214,7 @@ fn measured_peaks(source: Input, setup: Setup) -> List<Int> {
 
 fn printed_peaks(outcome: Outcome) -> List<Int> {
   var printed = List<u8>()
-  report.write(outcome, :summary, text => printed.extend(text))
+  report.write(outcome, Layout {}, :summary, text => printed.extend(text))
   rows = printed.utf8_lossy().lines().map(line => line.words().map(word => copy word))
   header = rows.find_where(row => row.first() == "node") else never
   column = rows[header].find("peak") else never

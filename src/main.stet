@@ -1,11 +1,14 @@
 // The command. It's the only module that reads or prints.
 import cli
 import io
+import system
+import ./choices { BadKey }
 import ./cluster { Failure }
 import ./input { Input }
 import ./options { Options }
 import ./records
 import ./report
+import ./tables { Layout }
 
 fn explain(failure: Failure, source: Input) -> LogLine {
   match failure {
@@ -14,21 +17,30 @@ fn explain(failure: Failure, source: Input) -> LogLine {
   }
 }
 
+// Quotes text as a heading does. A log line would escape its quotes, and cut a long text short.
+fn quoted(text: Str) -> LogLine { system.unquoted_line("\"{text}\"") }
+
+fn refuse_key(bad: BadKey) -> u8 {
+  reason = system.unquoted_line(bad.mistake.reason)
+  cli.report(cli.invalid("unevensort", "--key {quoted(bad.written)} {reason}"))
+}
+
 fn main() -> u8 {
   chosen = cli.read<Options>("unevensort") catch e { return cli.report(e) }
+  layout = Layout { sort_keys: chosen.sort_keys() catch bad { return refuse_key(bad) } }
   bytes = io.reader_or_stdin(chosen.file?.path()).read_all() catch e {
     return io.report(2, "unevensort: {e}")
   }
 
   text = bytes.into_text() else return io.report(2, "unevensort: the input isn't UTF-8")
-  parsed = records.parse(text)
+  parsed = records.parse(text, layout.sort_keys)
   run_size = chosen.run_size(parsed.size)
   source = Input(parsed, run_size)
   outcome = cluster.sort(source, chosen.setup()) catch failure {
     return io.report(1, "unevensort: {explain(failure, source)}")
   }
 
-  io.with_stdout(add => report.write(outcome, chosen.show, add)) catch e {
+  io.with_stdout(add => report.write(outcome, layout, chosen.show, add)) catch e {
     return io.report(3, "unevensort: the output is incomplete: {e}")
   }
 

@@ -120,6 +120,36 @@ test "prints each line just as it came, in a stable order" (drawn: OddLines) wit
   })
 }
 
+test "sorts by several keys, each in its own direction" with scenarios {
+  input = "1\ta\tz\n2\n3\tab\tb\n4\t\ta\n5\ta\tb\n6\té\n7\ta\tb\n8\tB\ta\n"
+  expected = "6\té\n3\tab\tb\n5\ta\tb\n7\ta\tb\n1\ta\tz\n8\tB\ta\n2\n4\t\ta\n"
+  with_tool(() => {
+    expect run_command("--nodes 4,4,4 --loss 30 --key 2:desc --key 3 --show records", input: input)
+      == CommandResult { stdout: expected }
+  })
+}
+
+test "--key 1 is the default, down to the plans and the totals" with scenarios {
+  command = "--nodes 1,4,7 --samples {each(0, 100)} --show {each("all", "timeline")}"
+  with_tool(() => {
+    expect run_command("{command} --key 1", input: "\n{fruit}")
+      == run_command(command, input: "\n{fruit}")
+  })
+}
+
+test "headings and dividing points show every key, in the order of the keys" with scenarios {
+  command = "in --nodes 5,5 --key 2:desc --key 1 --key 3"
+  with_tool(() => {
+    expect run_command("{command} --show summary").stdout.lines()[..2] == [
+      `piece 1: node 0, 4 records, from "8", "kiwi", "" (line 8) to "5", "pear", "" (line 5)`,
+      `piece 2: node 1, 4 records, from "4", "apple", "" (line 4) to "1", "pear", "" (line 1)`,
+    ]
+    expect run_command("{command} --show timeline").stdout
+      .lines()[0]
+      .ends_with(`plan 1: node 0 | "4", "apple", "" (line 4) | node 1`)
+  })
+}
+
 test "a sort that can't finish gives no pieces" with scenarios {
   with_tool(() => {
     expect run_command("in --nodes 8,8 --crash 1@30") == refusal(
@@ -161,13 +191,17 @@ test "refuses input that it can't read" with scenarios {
   })
 }
 
-table Mistake   | options: Str               | message: Str {
-  no_nodes      | ""                         | "--nodes is needed"
-  empty_node    | "--nodes 9,0"              | "--nodes has to list capacities of 1 or more, as in 400,250,150"
-  large_batch   | "--nodes 9,3 --batch 4"    | "--batch is more than a node can hold"
-  total_loss    | "--nodes 9 --loss 100"     | "--loss must be 0 to 99"
-  early_restart | "--nodes 9 --crash 0@5..5" | "--crash has to be NODE@TICK, or NODE@TICK..LATER_TICK"
-  unknown_node  | "--nodes 9 --cut-off 1@5"  | "an outage names a node that isn't there (they're numbered from 0)"
+table Mistake   | options: Str                    | message: Str {
+  no_nodes      | ""                              | "--nodes is needed"
+  empty_node    | "--nodes 9,0"                   | "--nodes has to list capacities of 1 or more, as in 400,250,150"
+  large_batch   | "--nodes 9,3 --batch 4"         | "--batch is more than a node can hold"
+  total_loss    | "--nodes 9 --loss 100"          | "--loss must be 0 to 99"
+  early_restart | "--nodes 9 --crash 0@5..5"      | "--crash has to be NODE@TICK, or NODE@TICK..LATER_TICK"
+  unknown_node  | "--nodes 9 --cut-off 1@5"       | "an outage names a node that isn't there (they're numbered from 0)"
+  empty_key     | "--nodes 1 --key ''"            | `--key "" has no column`
+  bare_desc     | "--nodes 1 --key 1 --key :desc" | `--key ":desc" has no column`
+  column_zero   | "--nodes 1 --key 00:desc"       | `--key "00:desc" is column 0, but columns are counted from 1`
+  bare_name     | "--nodes 1 --key -a"            | `--key "-a" names a column, but there's no header`
 }
 
 test "refuses options that make no sense" with scenarios {

@@ -1,16 +1,19 @@
 // The command line.
 import cli
+import ./choices
 import ./cluster { Capacities, Setup }
 import ./input { RunSize }
+import ./keys { SortKey }
 import ./network { Conditions, Loss, Percent }
 import ./nodes { Delay }
 import ./outages { Outage, Schedule }
 import ./report { Detail }
 
-// Sorts lines by the text before their first tab, on simulated nodes of uneven capacity.
+// Sorts lines by their tab-separated columns, on simulated nodes of uneven capacity.
 pub data Options {
   file: cli.File?,          // the records, one to a line (default: standard input)
   nodes: NodeList,          // how many records each node can hold, as in 400,250,150
+  key: List<cli.AnyText>,   // a column to sort by, as in 2 or 2:desc (default: 1)
   batch: RunSize?,          // how many records a node reads and sorts at a time
   samples: Size = 100,      // how many keys each node samples
   loss: Loss = 5,           // the percentage of messages that are lost
@@ -29,6 +32,7 @@ pub data Options {
 pub Options is cli.Cli {
   file as "FILE",
   nodes as "--nodes CAPACITIES",
+  key as "--key COLUMN",
   crash as "--crash NODE@TICK",
   cut_off as "--cut-off NODE@TICK",
   show as "--show"
@@ -53,6 +57,11 @@ pub NodeList is FromText {
 
     NodeList { capacities }
   }
+}
+
+pub fn Options.sort_keys(self) -> List<SortKey> {
+  if @key.is_empty() { return keys.first_column }
+  @key.map(written => choices.parse(written.text()))
 }
 
 // By default a run is about what a node reads in one tick. Each node has to set that much aside, so

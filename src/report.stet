@@ -5,20 +5,21 @@ import unicode
 import ./cluster { Milestone, Outcome, SortedPiece }
 import ./intervals
 import ./plans { Plan }
-import ./records { Rank }
+import ./records { Rank, Record }
 import ./storage { Receipt }
+import ./tables { Layout }
 import ./totals { Totals, Traffic }
 
 pub type Detail = all | summary | records | timeline
 
-pub fn write(outcome: Outcome, detail: Detail, add: fn([u8]) fails io.Error) {
+pub fn write(outcome: Outcome, layout: Layout, detail: Detail, add: fn([u8]) fails io.Error) {
   if detail is :timeline {
-    for milestone in outcome.timeline { add(timeline_line(milestone)) }
+    for milestone in outcome.timeline { add(timeline_line(milestone, outcome, layout)) }
     return add(closing_lines(outcome))
   }
 
   for index, piece in outcome.pieces {
-    if detail is not :records { add(heading(index + 1, piece)) }
+    if detail is not :records { add(heading(index + 1, piece, layout)) }
     if detail is :summary { continue }
     indent = if detail is :all { "  " } else { "" }
     for record in piece.records { add(concat([indent, record.line(), "\n"])) }
@@ -30,37 +31,53 @@ pub fn write(outcome: Outcome, detail: Detail, add: fn([u8]) fails io.Error) {
 }
 
 // The line number shows where a flood of one key was divided.
-fn describe(rank: Rank) -> Text {
-  "\"{printf.replace_control_chars(rank.key.utf8_lossy())}\" (line {rank.position + 1})"
+fn describe(record: Record, layout: Layout) -> Text {
+  line = record.line()
+  texts = layout.sort_keys.map(key => {
+    "\"{printf.replace_control_chars(key.text_in(line).utf8_lossy())}\""
+  })
+
+  "{texts.join(", ")} (line {record.rank.position + 1})"
 }
 
-fn heading(number: Size, piece: SortedPiece) -> Text {
+// A dividing point is some record's rank, and only the record can say how its keys were written.
+fn record_at(rank: Rank, pieces: [SortedPiece]) -> read Record {
+  piece = pieces[pieces.partition_point(piece => piece.records[0].rank <= rank) - 1]
+  found = piece.records[piece.records.partition_point(record => record.rank < rank)]
+  if found.rank != rank { panic("a dividing point isn't a record") }
+  found
+}
+
+fn heading(number: Size, piece: SortedPiece, layout: Layout) -> Text {
   count = piece.records.size
-  span = "from {describe(piece.records[0].rank)} to {describe(piece.records[count - 1].rank)}"
+  span = "from {describe(piece.records[0], layout)} to {describe(piece.records[count - 1], layout)}"
   "piece {number}: node {piece.owner}, {count.with_noun("record")}, {span}\n"
 }
 
 // Lists the owners in order, with the dividing points between them.
-fn outline(plan: Plan) -> Text {
+fn outline(plan: Plan, describe_point: fn(Rank) -> Text) -> Text {
   var parts = List<Text>(), reached: Rank? = intervals.everything.start
   for piece in plan.pieces {
-    if reached != piece.interval.start { parts += ["nobody", describe(piece.interval.start)] }
+    if reached != piece.interval.start { parts += ["nobody", describe_point(piece.interval.start)] }
     parts.push("node {piece.owner}")
     reached = piece.interval.end
-    if reached is some(end) { parts.push(describe(end)) }
+    if reached is some(end) { parts.push(describe_point(end)) }
   }
 
   if reached is not none { parts.push("nobody") }
   parts.join(" | ")
 }
 
-fn timeline_line(milestone: Milestone) -> Text {
+fn timeline_line(milestone: Milestone, outcome: Outcome, layout: Layout) -> Text {
   action = match milestone.action {
     :sat_out => "sits out, since it can't hold a batch"
     :crashed => "crashes"
     :restarted => "restarts"
     :overflowed => "overflows, and gives up the top of an interval"
-    :announced(plan) => "announces plan {plan.version.number}: {outline(plan)}"
+    :announced(plan) => {
+      owners = outline(plan, point => describe(record_at(point, outcome.pieces), layout))
+      "announces plan {plan.version.number}: {owners}"
+    }
   }
 
   "tick {milestone.tick}: node {milestone.node} {action}\n"

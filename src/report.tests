@@ -1,5 +1,5 @@
 import ./dividing { Piece, Sample }
-import ./fixtures { rank, span }
+import ./fixtures { span }
 
 test "a plan's outline shows each stretch that nobody owns" {
   pieces: List<Piece> = [
@@ -7,10 +7,10 @@ test "a plan's outline shows each stretch that nobody owns" {
     Piece { interval: span("d", ""), owner: 0 },
   ]
   plan = Plan { version: plans.no_version, pieces, readers: [0, 2], sample: Sample([], 9) }
-  expect outline(plan)
+  expect outline(plan, point => describe(records.parse(point.key.utf8_lossy())[0], Layout {}))
     == `nobody | "b" (line 1) | node 2 | "c" (line 1) | nobody | "d" (line 1) | node 0`
 }
 
 test "a key in a heading can't send controls to the terminal" {
-  expect describe(rank("a\rb", 4)) == "\"a�b\" (line 5)"
+  expect describe(records.parse("\n\n\n\na\rb")[4], Layout {}) == "\"a�b\" (line 5)"
 }
