@@ -9,13 +9,18 @@ pub table Mistake | reason: Str {
 
 pub data BadKey { written: Text, mistake: Mistake }
 
-// Reads COLUMN[:desc].
+// Reads COLUMN[:number][:desc].
 pub fn parse(written: Str) -> SortKey {
-  column = written.trim_suffix(":desc")
+  undirected = written.trim_suffix(":desc")
+  column = undirected.trim_suffix(":number")
   if column.is_empty() { fail BadKey { written, mistake: :no_column } }
 
   // No line reaches a position that's too large for a Size, so the largest will do for it.
   position = column.parse_size_clamped() else fail BadKey { written, mistake: :no_header }
   if position == 0 { fail BadKey { written, mistake: :position_zero } }
-  SortKey { column: position - 1, is_descending: written.ends_with(":desc") }
+  SortKey {
+    column: position - 1,
+    is_number: undirected.ends_with(":number"),
+    is_descending: written.ends_with(":desc"),
+  }
 }

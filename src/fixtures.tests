@@ -4,7 +4,9 @@ import ./records { Rank, Record }
 
 // Makes a record of each character, with that character as its key.
 pub fn records_of(keys: Str) -> List<Record> {
-  records.parse(keys.char_list().map(key => "{key}\n").join(""))
+  records.parse(keys.char_list().map(key => "{key}\n").join("")) catch _ {
+    panic("a text key takes any line")
+  }
 }
 
 pub fn keys_of(found: [Record]) -> Text {

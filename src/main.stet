@@ -33,7 +33,10 @@ fn main() -> u8 {
   }
 
   text = bytes.into_text() else return io.report(2, "unevensort: the input isn't UTF-8")
-  parsed = records.parse(text, layout.sort_keys)
+  parsed = records.parse(text, layout.sort_keys) catch bad {
+    return io.report(2, "unevensort: line {bad.position + 1}: {quoted(bad.text)} isn't a number")
+  }
+
   run_size = chosen.run_size(parsed.size)
   source = Input(parsed, run_size)
   outcome = cluster.sort(source, chosen.setup()) catch failure {

@@ -129,6 +129,38 @@ test "sorts by several keys, each in its own direction" with scenarios {
   })
 }
 
+test "sorts numbers by their exact value" with scenarios {
+  (nines, round) = ("9".repeat(40), "1{"0".repeat(40)}")
+  input = "9007199254740993\n\n0.10000000000000000001\n0\n-1.5\n{round}\n9007199254740992\n-0.0\n"
+    + "-10\n0.1\n-1.55\n{nines}\n+00\n-1\n"
+  expected = "-10\n-1.55\n-1.5\n-1\n0\n-0.0\n+00\n0.1\n0.10000000000000000001\n"
+    + "9007199254740992\n9007199254740993\n{nines}\n{round}\n\n"
+  with_tool(() => {
+    expect run_command("--nodes 8,6,5 --key 1:number --show records", input: input)
+      == CommandResult { stdout: expected }
+  })
+}
+
+test "a flood of one number is divided, and shown as each line has it" with scenarios {
+  input = "7\n007\n7.0\r\n+7\n"
+  with_tool(() => {
+    expect run_command("--nodes 3,3 --key 1:number:desc --show summary", input: input).stdout
+        .lines()[..2]
+      == [
+        `piece 1: node 0, 2 records, from "7" (line 1) to "007" (line 2)`,
+        `piece 2: node 1, 2 records, from "7.0" (line 3) to "+7" (line 4)`,
+      ]
+  })
+}
+
+test "the first bad number is refused, ahead of any lack of room" with scenarios {
+  text = each("1e3", " ", `"5"`, `1\2`, "x".repeat(5000))
+  with_tool(() => {
+    expect run_command("--nodes 1 --key 1 --key 2:number", input: "b\t1\nc\t{text}\na\tx\n")
+      == refusal(2, "line 2: \"{text}\" isn't a number")
+  })
+}
+
 test "--key 1 is the default, down to the plans and the totals" with scenarios {
   command = "--nodes 1,4,7 --samples {each(0, 100)} --show {each("all", "timeline")}"
   with_tool(() => {
@@ -200,6 +232,8 @@ table Mistake   | options: Str                    | message: Str {
   unknown_node  | "--nodes 9 --cut-off 1@5"       | "an outage names a node that isn't there (they're numbered from 0)"
   empty_key     | "--nodes 1 --key ''"            | `--key "" has no column`
   bare_desc     | "--nodes 1 --key 1 --key :desc" | `--key ":desc" has no column`
+  bare_number   | "--nodes 1 --key :number:desc"  | `--key ":number:desc" has no column`
+  swapped       | "--nodes 1 --key 1:desc:number" | `--key "1:desc:number" names a column, but there's no header`
   column_zero   | "--nodes 1 --key 00:desc"       | `--key "00:desc" is column 0, but columns are counted from 1`
   bare_name     | "--nodes 1 --key -a"            | `--key "-a" names a column, but there's no header`
 }

@@ -13,7 +13,7 @@ import ./report { Detail }
 pub data Options {
   file: cli.File?,          // the records, one to a line (default: standard input)
   nodes: NodeList,          // how many records each node can hold, as in 400,250,150
-  key: List<cli.AnyText>,   // a column to sort by, as in 2 or 2:desc (default: 1)
+  key: List<cli.AnyText>,   // a column to sort by, as in 2, 2:desc or 2:number:desc (default: 1)
   batch: RunSize?,          // how many records a node reads and sorts at a time
   samples: Size = 100,      // how many keys each node samples
   loss: Loss = 5,           // the percentage of messages that are lost

@@ -24,14 +24,21 @@ pub fn Record.line(self) -> List<u8> {
   if @starts_with_key { @rank.key + @rest } else { @rest }
 }
 
+// The first record that has something else where a key wants a number.
+pub data BadNumber { position: Size, text: Text }
+
 // Reads a record from each line.
 pub fn parse(text: Str, sort_keys: [SortKey] = keys.first_column) -> List<Record> {
-  claim every position, record in result { record.rank.position == position }
+  claim if succeeds {
+    every position, record in result { record.rank.position == position }
+  }
 
   var records = List<Record>()
   if text.is_empty() { return records }
   for line in text.trim_suffix("\n").split('\n') {
-    records.push(Record(Rank { key: keys.encode(sort_keys, line), position: records.size }, line))
+    position = records.size
+    key = keys.encode(sort_keys, line) catch bad { fail BadNumber { position, text: bad.text } }
+    records.push(Record(Rank { key, position }, line))
   }
 
   records
