@@ -6,9 +6,8 @@ import ./choices { BadKey }
 import ./cluster { Failure }
 import ./input { Input }
 import ./options { Options }
-import ./records
 import ./report
-import ./tables { Layout }
+import ./tables { BadLine, Table }
 
 fn explain(failure: Failure, source: Input) -> LogLine {
   match failure {
@@ -27,18 +26,23 @@ fn refuse_key(bad: BadKey) -> u8 {
 
 fn main() -> u8 {
   chosen = cli.read<Options>("unevensort") catch e { return cli.report(e) }
-  layout = Layout { sort_keys: chosen.sort_keys() catch bad { return refuse_key(bad) } }
+  wanted = chosen.choices() catch bad { return refuse_key(bad) }
   bytes = io.reader_or_stdin(chosen.file?.path()).read_all() catch e {
     return io.report(2, "unevensort: {e}")
   }
 
   text = bytes.into_text() else return io.report(2, "unevensort: the input isn't UTF-8")
-  parsed = records.parse(text, layout.sort_keys) catch bad {
-    return io.report(2, "unevensort: line {bad.position + 1}: {quoted(bad.text)} isn't a number")
+  parsed = tables.parse(text, chosen.header, wanted) catch e {
+    return match e {
+      BadKey(bad) => refuse_key(bad)
+      BadLine(bad) =>
+        io.report(2, "unevensort: line {bad.line_number}: {quoted(bad.text)} isn't a number")
+    }
   }
 
-  run_size = chosen.run_size(parsed.size)
-  source = Input(parsed, run_size)
+  Table { layout, records } = take parsed
+  run_size = chosen.run_size(records.size)
+  source = Input(records, run_size)
   outcome = cluster.sort(source, chosen.setup()) catch failure {
     return io.report(1, "unevensort: {explain(failure, source)}")
   }

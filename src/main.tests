@@ -182,6 +182,66 @@ test "headings and dividing points show every key, in the order of the keys" wit
   })
 }
 
+table Export   | options: Str         | input: Str | output: Str {
+  by_country   | "--nodes 5,6,4,3 --crash 1@30 --key country --key amount:number:desc"
+    | "order\tcountry\tamount\nh\tUS\t9\ng\tDE\t12.50\nf\tUS\t100\ne\tDE\t\nd\tUS\t-3\nc\tDE\t12.5\nb\tDE\t80\na\tUS\t9.00\n"
+    | "order\tcountry\tamount\nb\tDE\t80\ng\tDE\t12.50\nc\tDE\t12.5\ne\tDE\t\nf\tUS\t100\nh\tUS\t9\na\tUS\t9.00\nd\tUS\t-3\n"
+  flood        | "--nodes 4,4,4 --batch 1 --cut-off 0@20..200 --key 2:number:desc"
+    | "id\tn\ni\t7\nh\t007\ng\t7.0\nf\t+7\ne\t7.01\nd\t7\nc\t+07.00\nb\t7\na\t07\n"
+    | "id\tn\ne\t7.01\ni\t7\nh\t007\ng\t7.0\nf\t+7\nd\t7\nc\t+07.00\nb\t7\na\t07\n"
+  from_windows | "--nodes 4,3 --key time:ms:number --key name:desc"
+    | "\u{feff}name\ttime:ms\r\nann\t10\r\nbo\t\r\ncy\t9\r\ndi\t10.0\r\n"
+    | "\u{feff}name\ttime:ms\r\ncy\t9\r\ndi\t10.0\r\nann\t10\r\nbo\t\r\n"
+  just_fits    | "--nodes 3"          | "z\nb\na"  | "z\na\nb\n"
+  only_header  | "--nodes 1 --key id" | "id"       | "id\n"
+  blank_lines  | "--nodes 2"          | "\n\n"     | "\n\n"
+  empty        | "--nodes 1 --key 5"  | ""         | ""
+}
+
+test "the header is printed first, and can name the keys" with scenarios {
+  export = each(Export.all)
+  with_tool(() => {
+    expect run_command("{export.options} --header --show records", input: export.input)
+      == CommandResult { stdout: export.output }
+  })
+}
+
+test "a header changes nothing but the first line and the line numbers" with scenarios {
+  show = each("all", "summary", "timeline")
+  command = "--nodes 4,7 --samples 0 --crash 0@0..70 --show {show}"
+  with_tool(() => {
+    var expected = copy run_command(command, input: fruit).stdout
+    for line in reverse 1..9 {
+      expected = expected.replace("(line {line})", "(line {line + 1})")
+    }
+
+    if show == "all" { expected = "header: name\tid\r\n{expected}" }
+    expect run_command("{command} --header", input: "name\tid\r\n{fruit}")
+      == CommandResult { stdout: expected }
+  })
+}
+
+test "a table that's refused prints nothing, not even its header" with scenarios {
+  command = "--header --show {each("records", "all")} --nodes"
+  with_tool(() => {
+    expect run_command(
+      "{command} 2 --key 1 --key n:number",
+      input: "id\tn\na\t1\nb\t\nc\t1e3\nd\tx\n",
+    ) == refusal(2, `line 4: "1e3" isn't a number`)
+    expect run_command("{command} 9 --key amount:number", input: "amount\tid\tamount\n1\ta\t2\n")
+      == refusal(
+        2,
+        `--key "amount:number" names a column that the header has more than once (see --help)`,
+      )
+    expect run_command("{command} 9 --key id", input: "")
+      == refusal(2, `--key "id" names a column, but there's no header (see --help)`)
+    expect run_command("{command} 2,2", input: "id\nc\nb\na\n") == refusal(
+      1,
+      "the input has 3 records, but the surviving nodes have room for 2, after each sets aside 1 for a batch",
+    )
+  })
+}
+
 test "a sort that can't finish gives no pieces" with scenarios {
   with_tool(() => {
     expect run_command("in --nodes 8,8 --crash 1@30") == refusal(
@@ -235,6 +295,8 @@ table Mistake   | options: Str                    | message: Str {
   bare_number   | "--nodes 1 --key :number:desc"  | `--key ":number:desc" has no column`
   swapped       | "--nodes 1 --key 1:desc:number" | `--key "1:desc:number" names a column, but there's no header`
   column_zero   | "--nodes 1 --key 00:desc"       | `--key "00:desc" is column 0, but columns are counted from 1`
+  far_column    | "--nodes 1 --header --key 3"    | `--key "3" is beyond the header's last column`
+  unknown_name  | "--nodes 1 --header --key fig"  | `--key "fig" names a column that the header doesn't have`
   bare_name     | "--nodes 1 --key -a"            | `--key "-a" names a column, but there's no header`
 }
 

@@ -1,9 +1,8 @@
 // The command line.
 import cli
-import ./choices
+import ./choices { Choice }
 import ./cluster { Capacities, Setup }
 import ./input { RunSize }
-import ./keys { SortKey }
 import ./network { Conditions, Loss, Percent }
 import ./nodes { Delay }
 import ./outages { Outage, Schedule }
@@ -13,7 +12,8 @@ import ./report { Detail }
 pub data Options {
   file: cli.File?,          // the records, one to a line (default: standard input)
   nodes: NodeList,          // how many records each node can hold, as in 400,250,150
-  key: List<cli.AnyText>,   // a column to sort by, as in 2, 2:desc or 2:number:desc (default: 1)
+  key: List<cli.AnyText>,   // a column to sort by, as in 2, city:desc or 3:number:desc (default: 1)
+  header: Bool,             // the first line names the columns, and isn't sorted
   batch: RunSize?,          // how many records a node reads and sorts at a time
   samples: Size = 100,      // how many keys each node samples
   loss: Loss = 5,           // the percentage of messages that are lost
@@ -59,9 +59,8 @@ pub NodeList is FromText {
   }
 }
 
-pub fn Options.sort_keys(self) -> List<SortKey> {
-  if @key.is_empty() { return keys.first_column }
-  @key.map(written => choices.parse(written.text()))
+pub fn Options.choices(self) -> List<Choice> {
+  @key.map(written => choices.parse(written.text(), @header))
 }
 
 // By default a run is about what a node reads in one tick. Each node has to set that much aside, so

@@ -1,5 +1,13 @@
 fn options_for(capacities: Capacities, batch: RunSize? = none) -> Options {
-  Options { file: none, nodes: NodeList { capacities }, key: [], batch, crash: [], cut_off: [] }
+  Options {
+    file: none,
+    nodes: NodeList { capacities },
+    key: [],
+    header: false,
+    batch,
+    crash: [],
+    cut_off: [],
+  }
 }
 
 test "the default batch is a tick's reading, even if a node is too small for that" {

@@ -18,6 +18,10 @@ pub fn write(outcome: Outcome, layout: Layout, detail: Detail, add: fn([u8]) fai
     return add(closing_lines(outcome))
   }
 
+  if layout.header is some(header) and detail is not :summary {
+    add(if detail is :all { "header: {header}\n" } else { "{header}\n" })
+  }
+
   for index, piece in outcome.pieces {
     if detail is not :records { add(heading(index + 1, piece, layout)) }
     if detail is :summary { continue }
@@ -37,7 +41,7 @@ fn describe(record: Record, layout: Layout) -> Text {
     "\"{printf.replace_control_chars(key.text_in(line).utf8_lossy())}\""
   })
 
-  "{texts.join(", ")} (line {record.rank.position + 1})"
+  "{texts.join(", ")} (line {layout.line_number(record.rank.position)})"
 }
 
 // A dividing point is some record's rank, and only the record can say how its keys were written.
