@@ -1,0 +1,104 @@
+// Compares the whole command with a slow sort that's written from the rules, and uses no codes.
+import server/scenarios { CommandResult, run_command }
+import ./main
+
+// Texts that begin with one another, and one with bytes at each end of the range.
+const texts: List<Text> = ["", "a", "a\u{0}", "a\u{8}", "a\r", "ab", "B", "\u{10ffff}", "10", "9"]
+
+// Each number is given with its value in hundredths.
+const amounts: List<(Text, Int?)> = [
+  ("", none),
+  ("-10", -1000),
+  ("-1.55", -155),
+  ("-1.5", -150),
+  ("-01.50", -150),
+  ("-0.0", 0),
+  ("0", 0),
+  ("0.05", 5),
+  ("+7", 700),
+  ("007.0", 700),
+  ("9.99", 999),
+  ("70", 7000),
+]
+
+type Pick = Size where it < 60
+type Column = Size where it < 4
+type Width = Size where 1 <= it <= 4
+
+// The first and third columns are text, and the others are numbers. A line may stop short.
+data Row { picks: [Pick; 4], width: Width, has_return: Bool }
+data Wish { column: Column, is_number: Bool, is_descending: Bool, is_named: Bool }
+
+type Rows = List<Row> where it.size <= 24
+type Wishes = List<Wish> where 1 <= it.size <= 4
+
+fn Row.cell(self, column: Column) -> Text {
+  if column >= @width { return "" }
+  pick = @picks[column]
+  text = if column % 2 == 0 { texts[pick % texts.size] } else { amounts[pick % amounts.size].0 }
+  if @has_return and column == @width - 1 { "{text}\r" } else { text }
+}
+
+fn Row.line(self) -> Text {
+  "{List.filled_by(@width, column => @cell(column)).join("\t")}\n"
+}
+
+fn Row.value(self, column: Column) -> Int? {
+  if column < @width { amounts[@picks[column] % amounts.size].1 } else { none }
+}
+
+fn Wish.wants_number(self) -> Bool { @is_number and @column % 2 == 1 }
+
+fn Wish.option(self, has_header: Bool) -> Text {
+  column = if has_header and @is_named { "c{@column}" } else { "{@column + 1}" }
+  kind = if @wants_number() { ":number" } else { "" }
+  "--key {column}{kind}{if @is_descending { ":desc" } else { "" }}"
+}
+
+fn Wish.puts_first(self, a: Row, b: Row) -> Bool {
+  if not @wants_number() {
+    (ours, theirs) = (a.cell(@column), b.cell(@column))
+    return if @is_descending { ours > theirs } else { ours < theirs }
+  }
+
+  ours = a.value(@column) else return false
+  theirs = b.value(@column) else return true
+  if @is_descending { ours > theirs } else { ours < theirs }
+}
+
+fn comes_first(wishes: [Wish], a: Row, b: Row) -> Bool {
+  for wish in wishes {
+    if wish.puts_first(a, b) { return true }
+    if wish.puts_first(b, a) { return false }
+  }
+
+  false
+}
+
+fn slowly_sorted(rows: [Row], wishes: [Wish]) -> List<Row> {
+  var sorted = List<Row>()
+  for row in rows {
+    sorted.insert(sorted.find_where(other => comes_first(wishes, row, other)) else sorted.size, row)
+  }
+
+  sorted
+}
+
+test "any keys give the model's order, through overflows and a crash" (
+  rows: Rows,
+  wishes: Wishes,
+  has_header: Bool,
+  seed: u8,
+) with scenarios {
+  header = if has_header { "c0\tc1\tc2\tc3\n" } else { "" }
+  var options = wishes.map(wish => wish.option(has_header))
+  if has_header { options.push("--header") }
+  command = "--nodes 9,5,11,7 --samples 1 --crash 1@20 --seed {seed} {options.join(" ")}"
+  input = header + rows.map(row => row.line()).join("")
+  expected = header + slowly_sorted(rows, wishes).map(row => row.line()).join("")
+  scenarios.run(main.main, autostart: false, () => {
+    expect run_command("{command} --show records", input: input)
+      == CommandResult { stdout: expected }
+    expect run_command("{command} --show timeline", input: input).exit_code == 0
+  })
+}
