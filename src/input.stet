@@ -86,7 +86,22 @@ pub fn Run.batch_for(self, interval: Interval) -> Batch {
 
   first = @records.partition_point(record => record.rank < interval.start)
   end = @records.partition_point(record => interval.ends_after(record.rank))
+  prove every i in 0..@records.size { (i < first) == (@records[i].rank < interval.start) }
+  prove every i in 0..@records.size { (i < end) == interval.ends_after(@records[i].rank) }
+  proof stretch_is_filter(@records, first, end, record => interval.has(record.rank))
   Batch { run: @number, interval, records: @records[first..end] }
+}
+
+// If the items that pass a test are all together, filtering is slicing.
+proof fn stretch_is_filter<T: Exact>(list: [T], first: Int, end: Int, passes: fn(T) -> Bool) {
+  require 0 <= first <= end <= list.size
+  require every i in 0..list.size { passes(list[i]) == (first <= i < end) }
+  claim identical(list.filter(passes), list[first..end])
+
+  if list.size > 0 {
+    spec last = list.size - 1
+    stretch_is_filter(list[..last], min(first, last), min(end, last), passes)
+  }
 }
 
 // Returns the ranks of `wanted` different records from `runs`, or of them all if there are fewer.

@@ -23,9 +23,9 @@ const from_zero: u8 = 1
 const missing: u8 = 2
 
 fn add_number(edit code: List<u8>, number: Number, is_descending: Bool) {
-  is_below_zero = if is_descending { number.sign() > 0 } else { number.sign() < 0 }
+  is_below_zero = if is_descending { number.sign > 0 } else { number.sign < 0 }
   code.push(if is_below_zero { below_zero } else { from_zero })
-  codes.add(edit code, number.magnitude(), is_below_zero)
+  codes.add(edit code, number.magnitude, is_below_zero)
 }
 
 fn SortKey.add_code(self, edit code: List<u8>, text: [u8], is_last: Bool) {
