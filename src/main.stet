@@ -6,6 +6,7 @@ import ./choices { BadKey }
 import ./cluster { Failure }
 import ./input { Input }
 import ./options { Options }
+import ./records { is_sorting_of }
 import ./report
 import ./tables { BadLine, Table }
 
@@ -25,6 +26,22 @@ fn refuse_key(bad: BadKey) -> u8 {
 }
 
 fn main() -> u8 {
+  // The nodes are given the records alone, so the header takes none of their room.
+  claim before cluster.sort(source, _) {
+    last tables.parse returned parsed and source.contents() == parsed.records
+  }
+
+  // The pieces that get printed are the table's records, in the order that its keys give.
+  claim before report.write(outcome, layout, _, _) {
+    last tables.parse returned parsed
+      and layout == parsed.layout
+      and is_sorting_of(
+        outcome.pieces.flat_map(piece => piece.records),
+        parsed.records,
+        layout.sort_keys,
+      )
+  }
+
   chosen = cli.read<Options>("unevensort") catch e { return cli.report(e) }
   wanted = chosen.choices() catch bad { return refuse_key(bad) }
   bytes = io.reader_or_stdin(chosen.file?.path()).read_all() catch e {
@@ -40,9 +57,10 @@ fn main() -> u8 {
     }
   }
 
-  Table { layout, records } = take parsed
-  run_size = chosen.run_size(records.size)
-  source = Input(records, run_size)
+  proof records.sorting_follows_the_keys(parsed.records, parsed.layout.sort_keys)
+  Table { layout, records: rows } = take parsed
+  run_size = chosen.run_size(rows.size)
+  source = Input(rows, run_size)
   outcome = cluster.sort(source, chosen.setup()) catch failure {
     return io.report(1, "unevensort: {explain(failure, source)}")
   }

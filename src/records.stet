@@ -1,5 +1,6 @@
 // Records, and the order that they're sorted in.
 import ./keys { SortKey }
+import ./ordering { accepts, comes_first }
 
 // Where a record belongs in the output. The position in the input settles ties, so no two records
 // have the same rank. That keeps equal keys in their original order, and lets a dividing point fall
@@ -15,17 +16,38 @@ pub data Record { rank: Rank, starts_with_key: Bool, rest: List<u8> }
 Record is Ordered
 
 fn Record.new(take rank: Rank, line: [u8]) -> Record {
+  claim result.rank == rank and result.spelling() == line
+
   starts_with_key = line.starts_with(rank.key)
   rest = if starts_with_key { line[rank.key.size..] } else { line }
   Record { rank, starts_with_key, rest }
 }
 
+pub spec fn Record.spelling(self) -> [u8] {
+  if @starts_with_key { @rank.key + @rest } else { @rest }
+}
+
 pub fn Record.line(self) -> List<u8> {
+  claim result == @spelling()
+
   if @starts_with_key { @rank.key + @rest } else { @rest }
 }
 
 // The first record that has something else where a key wants a number.
 pub data BadNumber { position: Size, text: Text }
+
+// The last line needn't end in a line feed.
+pub spec fn lines_of(text: [u8]) -> [List<u8>] {
+  if text.size == 0 { return [] }
+  (if text.last() == '\n' { text[..text.size - 1] } else { text }).parts('\n')
+}
+
+pub spec fn are_ranked_by(list: [Record], sort_keys: [SortKey]) -> Bool {
+  every record in list {
+    accepts(sort_keys, record.spelling())
+      and record.rank.key == keys.code_of(sort_keys, record.spelling())
+  }
+}
 
 // Reads a record from each line.
 pub fn parse(text: Str, sort_keys: [SortKey] = keys.first_column) -> List<Record> {
@@ -33,9 +55,21 @@ pub fn parse(text: Str, sort_keys: [SortKey] = keys.first_column) -> List<Record
     every position, record in result { record.rank.position == position }
   }
 
+  claim if succeeds { result.map(record => record.spelling()) == lines_of(text) }
+  claim if succeeds { are_ranked_by(result, sort_keys) }
+
+  // Only a bad number is refused, and it's the first.
+  claim succeeds == every line in lines_of(text) { accepts(sort_keys, line) }
+  claim if fails BadNumber { position, .. } {
+    lines_of(text).find_where(line => not accepts(sort_keys, line)) == position
+  }
+
   var records = List<Record>()
   if text.is_empty() { return records }
   for line in text.trim_suffix("\n").split('\n') {
+    invariant records.map(record => record.spelling()) + _rest.remaining() == lines_of(text)
+    invariant are_ranked_by(records, sort_keys)
+
     position = records.size
     key = keys.encode(sort_keys, line) catch bad { fail BadNumber { position, text: bad.text } }
     records.push(Record(Rank { key, position }, line))
@@ -48,4 +82,34 @@ pub fn parse(text: Str, sort_keys: [SortKey] = keys.first_column) -> List<Record
 pub proof fn order_is_stable(a: Record, b: Record) {
   claim if a.rank.key < b.rank.key { a < b }
   claim if a.rank.key == b.rank.key and a.rank.position < b.rank.position { a < b }
+}
+
+// True if `output` has each of the records once, in the order that the keys give to their lines,
+// and with ties in their original order.
+pub spec fn is_sorting_of(output: [Record], input: [Record], sort_keys: [SortKey]) -> Bool {
+  is_permutation(output, input) and every later, b in output {
+    every a in output[..later] {
+      comes_first(sort_keys, a.spelling(), b.spelling())
+        or (not comes_first(sort_keys, b.spelling(), a.spelling())
+          and a.rank.position < b.rank.position)
+    }
+  }
+}
+
+pub proof fn sorting_follows_the_keys(input: [Record], sort_keys: [SortKey]) {
+  require are_ranked_by(input, sort_keys)
+  require every position, record in input { record.rank.position == position }
+  claim is_sorting_of(input.sorted(), input, sort_keys)
+
+  prove every a in input {
+    every b in input {
+      (a.rank.key < b.rank.key) == comes_first(sort_keys, a.spelling(), b.spelling())
+    }
+  } by {
+    keys.codes_sort_as_keys_do(sort_keys, a.spelling(), b.spelling())
+  }
+
+  prove every later, b in input.sorted() {
+    every earlier in 0..later { input.sorted()[earlier].rank < b.rank }
+  }
 }
