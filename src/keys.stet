@@ -90,8 +90,6 @@ pub proof fn codes_sort_as_keys_do(sort_keys: [SortKey], a: [u8], b: [u8]) {
   if sort_keys.first() is some(key) {
     spec others = sort_keys[1..]
     codes_sort_as_keys_do(others, a, b)
-    cell_has_no_tab(key, a)
-    cell_has_no_tab(key, b)
     key_decides(
       key,
       cell(key, a),
@@ -102,8 +100,6 @@ pub proof fn codes_sort_as_keys_do(sort_keys: [SortKey], a: [u8], b: [u8]) {
     )
   }
 }
-
-proof fn cell_has_no_tab(key: SortKey, line: [u8]) { claim not cell(key, line).has('\t') }
 
 proof fn key_decides(key: SortKey, a: [u8], b: [u8], is_last: Bool, after_a: [u8], after_b: [u8]) {
   spec ours = key.code_of(a, is_last) + after_a

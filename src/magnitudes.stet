@@ -29,6 +29,8 @@ pub proof fn order_is_exact(a: [u8], b: [u8]) {
   spec places = max(decimals.fraction(a).size, decimals.fraction(b).size)
   magnitudes_sort_by_distance(a, b, places)
   magnitudes_sort_by_distance(b, a, places)
+
+  // Only zero has an empty magnitude, so the signs are right.
   zeros_change_nothing(a, places)
   zeros_change_nothing(b, places)
 }
@@ -106,12 +108,6 @@ proof fn parts_sort_by_value(
   wholes_sort_by_value(a_whole, b_whole)
   digits_sort_by_value(a_fraction, b_fraction, places)
   padded_bounds(a_fraction, places)
-  padded_bounds(b_fraction, places)
-  scaling_keeps_order(
-    value_of_digits(a_whole, 10),
-    value_of_digits(b_whole, 10),
-    Int(10).power(places),
-  )
 }
 
 // The colons compare the whole parts' lengths, and equal lengths line up the digits.
@@ -133,14 +129,6 @@ proof fn joined_order(a_whole: [u8], a_fraction: [u8], b_whole: [u8], b_fraction
 
   spec colons = min(a_whole.size, b_whole.size)
   less_past(a, b, colons)
-  if a_whole.size == b_whole.size {
-    prove a[colons..] == a_whole + a_fraction and b[colons..] == b_whole + b_fraction
-    if a_whole == b_whole {
-      less_past(a_whole + a_fraction, b_whole + b_fraction, colons)
-    } else {
-      less_before(a_whole + a_fraction, b_whole + b_fraction, colons)
-    }
-  }
 }
 
 proof fn wholes_sort_by_value(a: [u8], b: [u8]) {
@@ -150,11 +138,7 @@ proof fn wholes_sort_by_value(a: [u8], b: [u8]) {
   }
 
   if a.size == b.size { digits_sort_by_value(a, b, a.size) }
-  if a.size < b.size {
-    padded_bounds(a, a.size)
-    first_digit(b, b.size)
-    power_grows_with_exponent(10, a.size, b.size - 1)
-  }
+  if a.size < b.size { power_grows_with_exponent(10, a.size, b.size - 1) }
 }
 
 // A prefix is worth less than the longer text, as long as that adds more than zeros.
@@ -167,6 +151,7 @@ proof fn digits_sort_by_value(a: [u8], b: [u8], places: Int) {
     first_digit(b, places)
     padded_bounds(b[1..], places - 1)
     if a.size > 0 {
+      // A smaller first digit outweighs all the rest, and an equal one leaves the rest to decide.
       first_digit(a, places)
       padded_bounds(a[1..], places - 1)
       digits_sort_by_value(a[1..], b[1..], places - 1)

@@ -68,7 +68,6 @@ pub fn parse(text: Str, sort_keys: [SortKey] = keys.first_column) -> List<Record
   if text.is_empty() { return records }
   for line in text.trim_suffix("\n").split('\n') {
     invariant records.map(record => record.spelling()) + _rest.remaining() == lines_of(text)
-    invariant are_ranked_by(records, sort_keys)
 
     position = records.size
     key = keys.encode(sort_keys, line) catch bad { fail BadNumber { position, text: bad.text } }
