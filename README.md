@@ -5,19 +5,27 @@ loses, repeats and reorders messages, and any node may overflow, crash or be cut
 sorted pieces and the transfer totals.
 
 ## Running it
-Build it with `stet build -o unevensort`. Each line of the input is a record, and its key is the text
-before the first tab. Here a flood of one key is divided, and node 1 crashes on the way:
+Build it with `stet build -o unevensort`. Each line of the input is a record, and by default its key
+is the text before the first tab. Here a flood of one key is divided, and node 1 crashes on the way:
 
     printf 'pear\t1\nfig\t2\npear\t3\napple\t4\npear\t5\npear\t6\npear\t7\nkiwi\t8\n' |
       ./unevensort --nodes 4,6,4,3 --crash 1@30
+
+`--key COLUMN[:number][:desc]` sorts by a tab-separated column, as text or as a decimal number of any
+length. It can be repeated, and each key settles the ties of those before it. COLUMN is a position from
+1, or with `--header`, a name from the first line, which then stays on top. NOTES.md has the exact rules.
+This sorts by country, and then by amount, largest first:
+
+    printf 'country\tamount\nUS\t9\nDE\t12.50\nUS\t100\nDE\t80\n' |
+      ./unevensort --nodes 3,3 --header --key country --key amount:number:desc
 
 This shows each plan and what led to it, with a sample that's too small and a leader that restarts:
 
     seq -w 1000 | ./unevensort --nodes 600,400,300,200 --samples 1 --crash 0@70..400 --show timeline
 
-`--show summary` leaves out the records, and `--show records` prints nothing else. `--help` lists the
-network's settings. The exit code is 1 if the surviving nodes can't hold the input, 2 for a bad option
-or unreadable input, and 3 if output was lost.
+`--show summary` leaves out the records, and `--show records` prints just them and any header.
+`--help` lists the network's settings. The exit code is 1 if the surviving nodes can't hold the input,
+2 for a bad option or for bad or unreadable input, and 3 if output was lost.
 
 In the totals, `peak` is the most records that a node ever held, and `sent` and `received` count
 records, including repeats. A batch that arrives is *stored*, is *trimmed* because it was cut for an
@@ -26,7 +34,8 @@ older and wider interval, *overflows* its receiver, or is dropped as *repeated* 
 ## How it works
 src/nodes.stet has the rules that each node follows, and src/cluster.stet drives them.
 
-1. Records are ordered by key and then by position, so a dividing point can fall among equal keys.
+1. Each line's keys are written as one code, which sorts byte by byte as they do (src/keys.stet).
+   Records are ordered by code and then by position, so a dividing point can fall among equal keys.
 2. Each node samples its share of the input, and keeps telling the others its status. The
    lowest-numbered node that seems alive leads, and announces a plan that divides the order in
    proportion to the nodes' room. Every node follows the highest plan that it has seen.
@@ -40,13 +49,19 @@ src/nodes.stet has the rules that each node follows, and src/cluster.stet drives
 The simulation runs in one process. A million records take about 1 s and 300 MB on 4 nodes, 3 s on
 100, and 15 s on 300, since the messages grow with the square of the number of nodes. A nearly full
 cluster needs smaller batches and more plans: 100 nodes take 30 s with 0.5% of their capacity to
-spare, and 3 minutes with 0.1%.
+spare, and 3 minutes with 0.1%. By two keys, a million records take about 1.5 s and 400 MB on 4 nodes.
 
 ## What's proved, and what isn't
 **Proved,** for every input, seed and schedule of outages, of any sort that finishes or is refused:
-- Read in order, the pieces are the input sorted by key, with each record once and equal keys in
-  their original order. This follows from the nodes' rules, and nothing checks it as the program
-  runs. The proof starts from the parsed records and stops before they're printed.
+- Read in order, the pieces have every record once, with its line unchanged, in the order that the
+  keys give, and with ties in their original order. This follows from the nodes' rules, and nothing
+  checks it as the program runs. The proof starts from the input's text and the keys' columns, kinds
+  and directions, and stops before the pieces are printed. Getting those from `--key` is only tested.
+- Numbers are ordered by their exact value, however long they are and however they're written, and
+  missing ones come last in both directions. Reading the records fails just when a number column has
+  something else in it, and stops at the first such record.
+- The header is the first line, and the nodes are given only the lines below it. So it's never sorted
+  and takes none of their room.
 - Every batch on the network has exactly the input's records of its run and interval. However late
   or often it arrives, a node holds exactly its interval's records from the runs that it has taken in.
 - No plan has pieces that overlap, even with two leaders or one that restarts.
@@ -64,7 +79,8 @@ spare, and 3 minutes with 0.1%.
 
 The claims about the whole sort are on `sort` in src/cluster.stet. src/history.stet and
 src/coverage.stet, which are only proofs, say why they hold. Those about the default batch are in
-src/options.stet.
+src/options.stet. The claims on `main` carry that to the table's keys, whose order is spelled out in
+src/ordering.stet and src/decimals.stet. src/magnitudes.stet has the proof about numbers.
 
 **Checked as it runs:** indexes, arithmetic, and conditions such as that a run exists.
 One that failed would be a panic, with no pieces. That none ever fails is only tested.
@@ -78,10 +94,12 @@ One that failed would be a panic, with no pieces. That none ever fails is only t
 - That the printed peak matches a count made from outside the nodes, and that it's no less than the
   output that's credited to the node.
 - The choice of leader, the network's losses and delays, crashes and cut-offs, the other totals, the
-  options, and reading and printing lines.
+  options, and reading the file and printing.
+- Finding a key's column in the header, refusing a bad key, and the line numbers and keys that
+  messages, headings and the timeline show.
 
-The tests crash each node at every tick of a small sort, generate clusters and faults, and compare
-the built program with the system's stable sort.
+The tests crash each node at every tick of a small sort, generate clusters and faults, compare
+generated tables and keys with a slow model, and compare the built program with the system's stable sort.
 
 **Neither:** that a node keeps no copy of a run or a batch outside its storage. None does today, but
 no claim or test would count one.
