@@ -1,11 +1,13 @@
 # Notes
 
 ## Open questions
-- **Is a key's name a bad option when the input is empty?** It is, even with `--header`, since an
-  empty input has no header. So a job that sorts by name exits with 2 on an export of no bytes. One
-  with just a header sorts.
-- **Does a heading show the carriage return after a number?** No, since it's no part of that key. In
-  a text key it shows as U+FFFD, as any control character does.
+- **With `--header`, what becomes of a later file's first line?** The ticket joins the files, which
+  would sort each day's copy of the header among the records, against rule 9. So a first line that has
+  just the header's names, in the same order, is the header again, and is left out. Any other first
+  line is a record, as in a join, even one that's meant as a header with other columns. Should that
+  be refused instead? It can't be told from a file that has no header.
+- **Should a lone file that isn't UTF-8 be named?** It isn't, since the output with one file stays as
+  it was: "the input isn't UTF-8".
 
 ## Rules that must always hold
 1. Whatever the keys, nodes and faults, the pieces contain every input record exactly once, with its
@@ -21,8 +23,19 @@
 7. No plan has pieces that overlap.
 8. Numbers are ordered by their exact value, however long they are and however they're written.
 9. The header is never sorted among the records, and never costs a node any room.
+10. Records that tie come out in the order of their files as given, and then of their lines.
+11. Every file name and line number that's printed leads to the very line that's meant.
 
 ## Other rules
+- Several files are sorted as one input, in the order given, and every option applies to the whole.
+  The pieces and totals are those that the same records would give in one file. A file that's named
+  twice is read twice, and an empty file adds nothing.
+- A file's last line ends with the file, even with no line feed. It's never joined to the next file's.
+- With two or more files, even empty ones, every `line N` in a heading, the timeline or a message is
+  `NAME line N`. N counts from 1 in that file. NAME is as given, except that control characters and
+  bytes that aren't UTF-8 are escaped, as in `\x09`.
+- The first file that can't be read or isn't UTF-8 is refused by name, ahead of a bad number in any
+  file, and of a key that doesn't fit the header.
 - The input has to be UTF-8. A blank line is a record, and a carriage return is kept as part of its
   line.
 - Tabs separate columns, and quotes mean nothing special. A column that a line doesn't reach is empty.
@@ -43,10 +56,16 @@
   room.
 - The header is in no total, but line numbers count it everywhere. An empty input has no header, and a
   blank first line is a header with one column.
+- With several files, the header is the first line of the first that isn't empty. A later file's first
+  line is left out if it has the same names, whatever its byte order mark or carriage return. Further
+  down a file, such a line is a record.
+- A key's name is a bad option when the input is empty, even with `--header`. So a job that sorts by
+  name exits with 2 on an export of no bytes. One with just a header sorts.
 - `--show records` prints the header first, even if no records follow, and `--show all` begins with
   `header: ` and that line. The summary and the timeline leave it out, and a refused sort prints nothing.
 - Headings and the timeline's dividing points show all of a record's keys, in key order, as its line
-  has them.
+  has them. They leave out the carriage return after a number, since it's no part of that key. In a
+  text key it shows as U+FFFD, as any control character does.
 - The input is in a shared, read-only store that doesn't fail. Each node reads its own share, and the
   others take that share over while it's down.
 - A storage limit counts records, whatever their length: those that a node keeps, and those that it
