@@ -49,25 +49,35 @@ pub spec fn are_ranked_by(list: [Record], sort_keys: [SortKey]) -> Bool {
   }
 }
 
-// Reads a record from each line.
-pub fn parse(text: Str, sort_keys: [SortKey] = keys.first_column) -> List<Record> {
+// Reads a record from each line, and returns them after any that were read earlier.
+pub fn parse(
+  text: Str,
+  sort_keys: [SortKey] = keys.first_column,
+  take earlier: List<Record> = [],
+) -> List<Record> {
+  spec start = (old earlier).size
+  claim if succeeds { result.size >= start and result[..start] == old earlier }
   claim if succeeds {
-    every position, record in result { record.rank.position == position }
+    every position in start..result.size { result[position].rank.position == position }
   }
 
-  claim if succeeds { result.map(record => record.spelling()) == lines_of(text) }
-  claim if succeeds { are_ranked_by(result, sort_keys) }
+  claim if succeeds {
+    result[start..].map(record => record.spelling()) == lines_of(text)
+  }
+
+  claim if succeeds { are_ranked_by(result[start..], sort_keys) }
 
   // Only a bad number is refused, and it's the first.
   claim succeeds == every line in lines_of(text) { accepts(sort_keys, line) }
   claim if fails BadNumber { position, .. } {
-    lines_of(text).find_where(line => not accepts(sort_keys, line)) == position
+    lines_of(text).find_where(line => not accepts(sort_keys, line)) == position - start
   }
 
-  var records = List<Record>()
+  var records = earlier
   if text.is_empty() { return records }
   for line in text.trim_suffix("\n").split('\n') {
-    invariant records.map(record => record.spelling()) + _rest.remaining() == lines_of(text)
+    invariant records[start..].map(record => record.spelling()) + _rest.remaining()
+      == lines_of(text)
 
     position = records.size
     key = keys.encode(sort_keys, line) catch bad { fail BadNumber { position, text: bad.text } }

@@ -21,3 +21,13 @@ test "equal keys sort in their original order" {
   sorted = parse("b\tz\na\ty\nb\tx\na\tw").sorted()
   expect sorted.map(record => record.line().utf8_lossy()) == ["a\ty", "a\tw", "b\tz", "b\tx"]
 }
+
+test "positions go on from the records that were read earlier" {
+  earlier = parse("b\nc")
+  expect parse("a\n", earlier: earlier) == parse("b\nc\na")
+  expect parse("", earlier: earlier) == earlier
+  expect parse("1\nx", [SortKey { column: 0, is_number: true }], earlier) fails BadNumber {
+    position: 3,
+    ..,
+  }
+}
