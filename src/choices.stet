@@ -39,9 +39,10 @@ pub fn parse(written: Str, expects_header: Bool) -> Choice {
   }
 }
 
-fn names_in(header: Str) -> List<Str> {
-  header.trim_prefix("\u{feff}").trim_suffix("\r").split('\t').list()
-}
+// Leaves just the names, and the tabs between them.
+pub fn bare_header(header: Str) -> Str { header.trim_prefix("\u{feff}").trim_suffix("\r") }
+
+fn names_in(header: Str) -> List<Str> { bare_header(header).split('\t').list() }
 
 fn Column.find(self, header: Str?) -> Size {
   match self {

@@ -8,7 +8,7 @@ import ./input { Input }
 import ./options { Options }
 import ./records { is_sorting_of }
 import ./report
-import ./tables { BadLine, Table }
+import ./tables { BadLine, File, Table }
 
 fn explain(failure: Failure, source: Input) -> LogLine {
   match failure {
@@ -23,6 +23,20 @@ fn quoted(text: Str) -> LogLine { system.unquoted_line("\"{text}\"") }
 fn refuse_key(bad: BadKey) -> u8 {
   reason = system.unquoted_line(bad.mistake.reason)
   cli.report(cli.invalid("unevensort", "--key {quoted(bad.written)} {reason}"))
+}
+
+type NotUtf8 { name: Text? }
+
+fn read_file(path: Path?, take name: Text?) -> File {
+  text = io.reader_or_stdin(path).read_all().into_text() else fail NotUtf8 { name }
+  File { name, text }
+}
+
+fn read_input(given: [cli.File]) -> List<File> {
+  if given.size < 2 { return [read_file(given.first()?.path(), none)] }
+
+  // A name is escaped, so that it can't break a line or send controls to the terminal.
+  given.map(file => read_file(file.path(), system.unquoted_line(file.text()).unquoted()))
 }
 
 fn main() -> u8 {
@@ -44,12 +58,15 @@ fn main() -> u8 {
 
   chosen = cli.read<Options>("unevensort") catch e { return cli.report(e) }
   wanted = chosen.choices() catch bad { return refuse_key(bad) }
-  bytes = io.reader_or_stdin(chosen.file?.path()).read_all() catch e {
-    return io.report(2, "unevensort: {e}")
+  files = read_input(chosen.files) catch e {
+    return match e {
+      io.Error(reason) => io.report(2, "unevensort: {reason}")
+      NotUtf8(bad) =>
+        io.report(2, "unevensort: {system.unquoted_line(bad.name else "the input")} isn't UTF-8")
+    }
   }
 
-  text = bytes.into_text() else return io.report(2, "unevensort: the input isn't UTF-8")
-  parsed = tables.parse(text, chosen.header, wanted) catch e {
+  parsed = tables.parse(files, chosen.header, wanted) catch e {
     return match e {
       BadKey(bad) => refuse_key(bad)
       BadLine(bad) =>

@@ -283,6 +283,82 @@ test "refuses input that it can't read" with scenarios {
   })
 }
 
+const days: List<(Text, Text)> = [
+  ("mon.tsv", "pear\tm1\nkiwi\tm2\npear\tm3\n"),
+  ("tue.tsv", "pear\tt1\nfig\tt2\nkiwi\tt3\n"),
+  ("wed.tsv", "apple\tw1\npear\tw2\n"),
+  ("late/tue.tsv", "pear\tt1\nfig\tt2\nkiwi\tt3\n"),
+  ("none.tsv", ""),
+]
+
+fn with_files(files: [(Text, Text)], scene: fn()) {
+  scenarios.run(main, autostart: false, () => {
+    for (name, text) in files { write_file(name, text) }
+    scene()
+  })
+}
+
+test "records that tie come out in the order of their files as given" with scenarios {
+  with_files(days, () => {
+    expect run_command("wed.tsv mon.tsv tue.tsv --nodes 4,6,4,3 --crash 1@30 --show records")
+      == CommandResult {
+        stdout: "apple\tw1\nfig\tt2\nkiwi\tm2\nkiwi\tt3\npear\tw2\npear\tm1\npear\tm3\npear\tt1\n",
+      }
+  })
+}
+
+test "a file that's named twice is read twice" with scenarios {
+  with_files([("a.tsv", "a1\t7\na2\t\na3\t10\n"), ("b.tsv", "b1\t007.0\nb2\t-2\n")], () => {
+    expect run_command("a.tsv b.tsv a.tsv --nodes 6,6 --key 2:number:desc --show records")
+      == CommandResult { stdout: "a3\t10\na3\t10\na1\t7\nb1\t007.0\na1\t7\nb2\t-2\na2\t\na2\t\n" }
+  })
+}
+
+test "the nodes need room for all of the files" with scenarios {
+  with_files(days, () => {
+    expect run_command("mon.tsv tue.tsv wed.tsv --nodes 5,4") == refusal(
+      1,
+      "the input has 8 records, but the surviving nodes have room for 7, after each sets aside 1 for a batch",
+    )
+  })
+}
+
+// The one node has room for two records, so a header that took any would get a sort refused.
+table Pair        | options: Str              | first: Str | second: Str           | output: Str {
+  unfinished_line | ""                        | "b"        | "a"                   | "a\nb\n"
+  no_header       | ""                        | "id\n"     | "id\n"                | "id\nid\n"
+  both_empty      | "--header"                | ""         | ""                    | ""
+  one_header      | "--header"                | "id\nb\n"  | "a\n"                 | "id\na\nb\n"
+  late_header     | "--header --key id"       | ""         | "id\nb\na\n"          | "id\na\nb\n"
+  bare_header     | "--header --key id"       | "id"       | "b\na\n"              | "id\na\nb\n"
+  two_headers     | "--header --key n:number" | "n\n10\n"  | "n\n9\n"              | "n\n9\n10\n"
+  from_windows    | "--header"                | "id\nb\n"  | "\u{feff}id\r\na\r\n" | "id\na\r\nb\n"
+  blank_header    | "--header"                | "\nb\n"    | "\na\n"               | "\na\nb\n"
+  other_names     | "--header"                | "id\nb\n"  | "id\tn\n"             | "id\nb\nid\tn\n"
+  further_down    | "--header"                | "id\nid\n" | "id\nid\n"            | "id\nid\nid\n"
+}
+
+test "lines never run together, and no file's header is sorted" with scenarios {
+  pair = each(Pair.all)
+  with_files([("a", pair.first), ("b", pair.second)], () => {
+    expect run_command("a b --nodes 3 --show records {pair.options}", input: "unread\n")
+      == CommandResult { stdout: pair.output }
+  })
+}
+
+test "the first file that can't be read is named, ahead of any bad number" with scenarios {
+  missing = refusal(2, `"tue.tsv": no such file or folder`)
+  with_files([("mon.tsv", "a\tx\n")], () => {
+    // Only a join of these two would be UTF-8.
+    write_file("start", [u8(0xc3)])
+    write_file("end", [u8(0xa9)])
+    options = "--nodes 9 --key 2:number"
+    expect run_command("mon.tsv tue.tsv {options}") == missing
+    expect run_command("mon.tsv tue.tsv start {options}") == missing
+    expect run_command("mon.tsv start end tue.tsv {options}") == refusal(2, "start isn't UTF-8")
+  })
+}
+
 table Mistake   | options: Str                    | message: Str {
   no_nodes      | ""                              | "--nodes is needed"
   empty_node    | "--nodes 9,0"                   | "--nodes has to list capacities of 1 or more, as in 400,250,150"

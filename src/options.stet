@@ -10,7 +10,8 @@ import ./report { Detail }
 
 // Sorts lines by their tab-separated columns, on simulated nodes of uneven capacity.
 pub data Options {
-  file: cli.File?,          // the records, one to a line (default: standard input)
+  // the records, one to a line, sorted as one input (default: standard input)
+  files: List<cli.File>,
   nodes: NodeList,          // how many records each node can hold, as in 400,250,150
   key: List<cli.AnyText>,   // a column to sort by, as in 2, city:desc or 3:number:desc (default: 1)
   header: Bool,             // the first line names the columns, and isn't sorted
@@ -30,7 +31,7 @@ pub data Options {
     "an outage names a node that isn't there (they're numbered from 0)"
 
 pub Options is cli.Cli {
-  file as "FILE",
+  files as "FILE",
   nodes as "--nodes CAPACITIES",
   key as "--key COLUMN",
   crash as "--crash NODE@TICK",

@@ -1,6 +1,6 @@
 fn options_for(capacities: Capacities, batch: RunSize? = none) -> Options {
   Options {
-    file: none,
+    files: [],
     nodes: NodeList { capacities },
     key: [],
     header: false,

@@ -4,6 +4,9 @@ import ./input { is_numbered }
 import ./keys { SortKey }
 import ./records { Record, are_ranked_by, lines_of }
 
+// A file, or standard input. It has a name only if it's one of several.
+pub data File { name: Text? = none, text: Text }
+
 // What the report has to know about a table, besides its records.
 pub data Layout { header: Text? = none, sort_keys: List<SortKey> = keys.first_column }
 
@@ -17,41 +20,70 @@ pub fn Layout.line_number(self, position: Size) -> Size {
   if @header is none { position + 1 } else { position + 2 }
 }
 
-// Returns the header, and the lines that are left. An empty input has no header.
-fn split_header(text: Str, expects_header: Bool) -> (Str?, Str) {
-  claim (result.0 is not none) == (expects_header and text.size > 0)
-  claim if result.0 is some(header) {
-    lines_of(text) == [header.bytes] + lines_of(result.1)
-  } else {
-    result.1 == text
-  }
+// The header is the first line of the first file that has any. An empty input has no header.
+fn find_header(files: [File]) -> Str? {
+  spec lines = files.flat_map(file => lines_of(file.text))
+  claim if result is some(header) { lines.first() == header.bytes } else { lines.size == 0 }
 
-  if not expects_header or text.is_empty() { return (none, text) }
-  (header, body) = text.cut('\n')
-  (header, body else "")
+  file = try files.first_where(file => not file.text.is_empty())
+  file.text.cut('\n').0
 }
 
-// With no keys chosen, it's sorted by its first column.
-pub fn parse(text: Str, expects_header: Bool, chosen: [Choice]) -> Table {
-  // The header is the first line, and the records are all of the other lines and no more.
-  spec header_lines = if expects_header and text.size > 0 { 1 } else { 0 }
+// Returns how many lines the header takes in this file, and the lines that are left. Every file
+// may begin with it, since each is an export of its own.
+fn File.split_header(self, header: Str?) -> (Size, Str) {
+  claim result.0 == @header_lines(header) and lines_of(result.1) == @rows(header)
+
+  line = header else return (0, @text)
+  (first, body) = @text.cut('\n')
+  if @text.is_empty() or choices.bare_header(first) != choices.bare_header(line) {
+    return (0, @text)
+  }
+
+  (1, body else "")
+}
+
+// A byte order mark and a carriage return are no part of a header's names.
+spec fn names_of(line: [u8]) -> [u8] {
+  unmarked = if line.starts_with("\u{feff}") { line[3..] } else { line }
+  if unmarked.last() == '\r' { unmarked[..unmarked.size - 1] } else { unmarked }
+}
+
+spec fn File.header_lines(self, header: Str?) -> Int {
+  line = header else return 0
+  first = lines_of(@text).first() else return 0
+  if names_of(first) == names_of(line) { 1 } else { 0 }
+}
+
+spec fn File.rows(self, header: Str?) -> [List<u8>] { lines_of(@text)[@header_lines(header)..] }
+
+// The lines that are records, in the order of their files.
+spec fn rows_of(files: [File], header: Str?) -> [List<u8>] {
+  files.flat_map(file => file.rows(header))
+}
+
+// Reads the files as one table. With no keys chosen, it's sorted by its first column.
+pub fn parse(files: [File], expects_header: Bool, chosen: [Choice]) -> Table {
+  // The header is the first line. The records are all of the other lines, apart from a copy of the
+  // header that begins a file.
+  spec lines = files.flat_map(file => lines_of(file.text))
   claim if succeeds {
     if result.layout.header is some(line) {
-      header_lines == 1 and line.bytes == lines_of(text)[0]
+      expects_header and lines.first() == line.bytes
     } else {
-      header_lines == 0
+      not expects_header or lines.size == 0
     }
   }
 
   claim if succeeds {
-    result.records.map(record => record.spelling()) == lines_of(text)[header_lines..]
+    result.records.map(record => record.spelling()) == rows_of(files, result.layout.header)
   }
 
   claim if succeeds {
     is_numbered(result.records) and are_ranked_by(result.records, result.layout.sort_keys)
   }
 
-  (header, body) = split_header(text, expects_header)
+  header = if expects_header { find_header(files) } else { none }
   sort_keys = if chosen.is_empty() {
     keys.first_column
   } else {
@@ -59,8 +91,12 @@ pub fn parse(text: Str, expects_header: Bool, chosen: [Choice]) -> Table {
   }
 
   layout = Layout { header, sort_keys }
-  parsed = records.parse(body, layout.sort_keys) catch bad {
-    fail BadLine { line_number: layout.line_number(bad.position), text: bad.text }
+  var parsed = List<Record>()
+  for file in files {
+    (_, body) = file.split_header(header)
+    parsed = records.parse(body, layout.sort_keys, parsed) catch bad {
+      fail BadLine { line_number: layout.line_number(bad.position), text: bad.text }
+    }
   }
 
   Table { layout, records: parsed }
