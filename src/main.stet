@@ -25,6 +25,11 @@ fn refuse_key(bad: BadKey) -> u8 {
   cli.report(cli.invalid("unevensort", "--key {quoted(bad.written)} {reason}"))
 }
 
+fn refuse_line(bad: BadLine) -> u8 {
+  place = system.unquoted_line(bad.place.text())
+  io.report(2, "unevensort: {place}: {quoted(bad.text)} isn't a number")
+}
+
 type NotUtf8 { name: Text? }
 
 fn read_file(path: Path?, take name: Text?) -> File {
@@ -69,8 +74,7 @@ fn main() -> u8 {
   parsed = tables.parse(files, chosen.header, wanted) catch e {
     return match e {
       BadKey(bad) => refuse_key(bad)
-      BadLine(bad) =>
-        io.report(2, "unevensort: line {bad.line_number}: {quoted(bad.text)} isn't a number")
+      BadLine(bad) => refuse_line(bad)
     }
   }
 

@@ -359,6 +359,105 @@ test "the first file that can't be read is named, ahead of any bad number" with 
   })
 }
 
+test "headings name each file as it was given" with scenarios {
+  expected = """
+    piece 1: node 0, 3 records, from "fig" (late/tue.tsv line 2) to "kiwi" (late/tue.tsv line 3)
+      fig\tt2
+      kiwi\tm2
+      kiwi\tt3
+    piece 2: node 1, 3 records, from "pear" (mon.tsv line 1) to "pear" (late/tue.tsv line 1)
+      pear\tm1
+      pear\tm3
+      pear\tt1
+
+    node  capacity  peak  output  sent  received
+    0            5     4       3     2         2
+    1            4     3       3     2         2
+
+    messages  sent  lost  duplicated  undeliverable
+    batches     12     0           0              0
+    control     19     0           0              0
+
+    batches: 12 stored, 0 trimmed, 0 overflowed, 0 repeated, 0 outdated, 0 still in flight
+    records: 6 sorted, 4 sent, 2 passed within a node
+    finished in 8 ticks, after 1 plan
+
+    """
+
+  command = "mon.tsv none.tsv late/tue.tsv --nodes 5,4 --loss 0 --duplicates 0 --delay 1"
+  with_files(days, () => {
+    expect run_command(command) == CommandResult { stdout: expected }
+  })
+}
+
+test "dividing points name their files" with scenarios {
+  expected = """
+    tick 1: node 0 announces plan 1: node 0 | "kiwi" (mon.tsv line 2) | node 1 | "pear" (mon.tsv line 3) | node 2
+    batches: 24 stored, 0 trimmed, 0 overflowed, 0 repeated, 0 outdated, 0 still in flight
+    records: 8 sorted, 5 sent, 3 passed within a node
+    finished in 8 ticks, after 1 plan
+
+    """
+
+  command =
+    "mon.tsv tue.tsv wed.tsv --nodes 4,4,4 --loss 0 --duplicates 0 --delay 1 --show timeline"
+  with_files(days, () => {
+    expect run_command(command) == CommandResult { stdout: expected }
+  })
+}
+
+test "an empty file counts as one of two" with scenarios {
+  expected = """
+    piece 1: node 0, 3 records, from "fig" (tue.tsv line 2) to "pear" (tue.tsv line 1)
+
+    node  capacity  peak  output  sent  received
+    0            5     3       3     0         0
+
+    messages  sent  lost  duplicated  undeliverable
+    batches      3     0           0              0
+    control      0     0           0              0
+
+    batches: 3 stored, 0 trimmed, 0 overflowed, 0 repeated, 0 outdated, 0 still in flight
+    records: 3 sorted, 0 sent, 3 passed within a node
+    finished in 11 ticks, after 1 plan
+
+    """
+
+  command = "none.tsv tue.tsv --nodes 5 --show summary"
+  with_files(days, () => {
+    expect run_command(command) == CommandResult { stdout: expected }
+  })
+}
+
+test "the first bad number is given by its file and line" with scenarios {
+  files: List<(Text, Text)> = [
+    ("mon.tsv", "a\t1\nb\t2\n"),
+    ("tue.tsv", "c\t3\nd\t\ne\t5\nf\t1e3\n"),
+    ("wed.tsv", "g\tx\n"),
+  ]
+  with_files(files, () => {
+    expect run_command("mon.tsv tue.tsv wed.tsv --nodes 3 --key 2:number")
+      == refusal(2, `tue.tsv line 4: "1e3" isn't a number`)
+    expect run_command("tue.tsv tue.tsv --nodes 3 --key 1:number --header")
+      == refusal(2, `tue.tsv line 2: "d" isn't a number`)
+    expect run_command("mon.tsv wed.tsv --nodes 3 --key 2:number --header")
+      == refusal(2, `wed.tsv line 1: "x" isn't a number`)
+    expect run_command("tue.tsv --nodes 3 --key 2:number")
+      == refusal(2, `line 4: "1e3" isn't a number`)
+  })
+}
+
+test "a name is shown as given, but can't break a line" with scenarios {
+  (name, shown) = each((`é "1" \.tsv`, `é "1" \.tsv`), ("a\n\u{1b}", `a\x0a\x1b`))
+  with_files([(name, "x\n")], () => {
+    command = "'./{name}' '{name}' --nodes 3"
+    expect run_command(command).stdout.lines()[0]
+      == "piece 1: node 0, 2 records, from \"x\" (./{shown} line 1) to \"x\" ({shown} line 1)"
+    expect run_command("{command} --key 1:number")
+      == refusal(2, "./{shown} line 1: \"x\" isn't a number")
+  })
+}
+
 table Mistake   | options: Str                    | message: Str {
   no_nodes      | ""                              | "--nodes is needed"
   empty_node    | "--nodes 9,0"                   | "--nodes has to list capacities of 1 or more, as in 400,250,150"

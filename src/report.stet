@@ -41,7 +41,7 @@ fn describe(record: Record, layout: Layout) -> Text {
     "\"{printf.replace_control_chars(key.text_in(line).utf8_lossy())}\""
   })
 
-  "{texts.join(", ")} (line {layout.line_number(record.rank.position)})"
+  "{texts.join(", ")} ({layout.place_of(record.rank.position).text()})"
 }
 
 // A dividing point is some record's rank, and only the record can say how its keys were written.

@@ -7,17 +7,33 @@ import ./records { Record, are_ranked_by, lines_of }
 // A file, or standard input. It has a name only if it's one of several.
 pub data File { name: Text? = none, text: Text }
 
+// A line of the input. Files are counted from 0, and the lines of each from 1.
+pub data Place { file: Size, name: Text?, line_number: Size }
+
+pub fn Place.text(self) -> Text {
+  if @name is some(name) { "{name} line {@line_number}" } else { "line {@line_number}" }
+}
+
+// `start` is the position of a file's first record, or where that would be if it has none.
+pub data Origin { name: Text? = none, start: Size = 0, header_lines: Size = 0 }
+
 // What the report has to know about a table, besides its records.
-pub data Layout { header: Text? = none, sort_keys: List<SortKey> = keys.first_column }
+pub data Layout {
+  header: Text? = none,
+  sort_keys: List<SortKey> = keys.first_column,
+  origins: List<Origin> = [Origin {}],  // There's one for each file.
+}
 
 pub data Table { layout: Layout, records: List<Record> }
 
 // The first line that has something else where a key wants a number.
-pub data BadLine { line_number: Size, text: Text }
+pub data BadLine { place: Place, text: Text }
 
-// Positions count only the records, from 0. Line numbers match the file.
-pub fn Layout.line_number(self, position: Size) -> Size {
-  if @header is none { position + 1 } else { position + 2 }
+// Positions count only the records, from 0 and through all of the files.
+pub fn Layout.place_of(self, position: Size) -> Place {
+  file = @origins.partition_point(origin => origin.start <= position) - 1
+  origin = @origins[file]
+  Place { file, name: origin.name, line_number: origin.header_lines + position - origin.start + 1 }
 }
 
 // The header is the first line of the first file that has any. An empty input has no header.
@@ -90,12 +106,12 @@ pub fn parse(files: [File], expects_header: Bool, chosen: [Choice]) -> Table {
     chosen.map(choice => choice.sort_key(header))
   }
 
-  layout = Layout { header, sort_keys }
-  var parsed = List<Record>()
+  var layout = Layout { header, sort_keys, origins: [] }, parsed = List<Record>()
   for file in files {
-    (_, body) = file.split_header(header)
+    (header_lines, body) = file.split_header(header)
+    layout.origins.push(Origin { name: file.name, start: parsed.size, header_lines })
     parsed = records.parse(body, layout.sort_keys, parsed) catch bad {
-      fail BadLine { line_number: layout.line_number(bad.position), text: bad.text }
+      fail BadLine { place: layout.place_of(bad.position), text: bad.text }
     }
   }
 
