@@ -1,5 +1,5 @@
 // Compares the whole command with a slow sort that's written from the rules, and uses no codes.
-import server/scenarios { CommandResult, run_command }
+import server/scenarios { CommandResult, run_command, write_file }
 import ./main
 
 // Texts that begin with one another, and one with bytes at each end of the range.
@@ -20,6 +20,8 @@ const amounts: List<(Text, Int?)> = [
   ("9.99", 999),
   ("70", 7000),
 ]
+
+const header_line = "c0\tc1\tc2\tc3\n"
 
 type Pick = Size where it < 60
 type Column = Size where it < 4
@@ -90,7 +92,7 @@ test "any keys give the model's order, through overflows and a crash" (
   has_header: Bool,
   seed: u8,
 ) with scenarios {
-  header = if has_header { "c0\tc1\tc2\tc3\n" } else { "" }
+  header = if has_header { header_line } else { "" }
   var options = wishes.map(wish => wish.option(has_header))
   if has_header { options.push("--header") }
   command = "--nodes 9,5,11,7 --samples 1 --crash 1@20 --seed {seed} {options.join(" ")}"
@@ -100,5 +102,62 @@ test "any keys give the model's order, through overflows and a crash" (
     expect run_command("{command} --show records", input: input)
       == CommandResult { stdout: expected }
     expect run_command("{command} --show timeline", input: input).exit_code == 0
+  })
+}
+
+data Day { rows: DayRows, has_header: Bool, is_unfinished: Bool }
+
+type DayRows = List<Row> where it.size <= 5
+type Days = List<Day> where 1 <= it.size <= 4
+type Order = List<Pick> where 2 <= it.size <= 5
+
+fn Day.lines(self, uses_headers: Bool) -> List<Text> {
+  rows = @rows.map(row => row.line())
+  if uses_headers and @has_header { [header_line] + rows } else { rows }
+}
+
+fn Day.text(self, uses_headers: Bool) -> Text {
+  lines = @lines(uses_headers)
+  text = lines.join("")
+  if @is_unfinished and lines.last() != "\n" { text.trim_suffix("\n") } else { text }
+}
+
+fn is_header_of(joined: Str, line: Str) -> Bool {
+  not joined.is_empty() and joined.lines()[0] == line.lines()[0]
+}
+
+test "several files print what one would, apart from where each line is" (
+  days: Days,
+  order: Order,
+  wishes: Wishes,
+  uses_headers: Bool,
+  seed: u8,
+) with scenarios {
+  var names = List<Text>(), joined = "", places = List<Text>()
+  for pick in order {
+    name = "day{pick % days.size}"
+    names.push(name)
+    for index, line in days[pick % days.size].lines(uses_headers) {
+      if uses_headers and index == 0 and is_header_of(joined, line) { continue }
+      joined.add(line)
+      places.push("{name} line {index + 1}")
+    }
+  }
+
+  // If the first file has no header of its own, its first row is taken for one.
+  var options = wishes.map(wish => wish.option(false))
+  if uses_headers { options.push("--header") }
+  command = "--nodes 9,5,11,7 --samples 1 --crash 1@20 --seed {seed} {options.join(" ")}"
+  scenarios.run(main.main, autostart: false, () => {
+    for index, day in days { write_file("day{index}", day.text(uses_headers)) }
+    for show in ["all", "timeline"] {
+      var expected = run_command("{command} --show {show}", input: joined)
+      for index, place in places {
+        expected.stdout = expected.stdout.replace("(line {index + 1})", "({place})")
+        expected.stderr = expected.stderr.replace(": line {index + 1}:", ": {place}:")
+      }
+
+      expect run_command("{names.join(" ")} {command} --show {show}") == expected
+    }
   })
 }
