@@ -2,6 +2,7 @@
 import ./choices { Choice }
 import ./input { is_numbered }
 import ./keys { SortKey }
+import ./ordering { accepts }
 import ./records { Record, are_ranked_by, lines_of }
 
 // A file, or standard input. It has a name only if it's one of several.
@@ -41,8 +42,11 @@ fn find_header(files: [File]) -> Str? {
   spec lines = files.flat_map(file => lines_of(file.text))
   claim if result is some(header) { lines.first() == header.bytes } else { lines.size == 0 }
 
-  file = try files.first_where(file => not file.text.is_empty())
-  file.text.cut('\n').0
+  index = try files.find_where(file => not file.text.is_empty())
+  prove files[..index].flat_map(file => lines_of(file.text)).size == 0
+  proof flat_map_join(files[..index], files[index..], file => lines_of(file.text))
+  proof flat_map_join([files[index]], files[index + 1..], file => lines_of(file.text))
+  files[index].text.cut('\n').0
 }
 
 // Returns how many lines the header takes in this file, and the lines that are left. Every file
@@ -78,6 +82,26 @@ spec fn rows_of(files: [File], header: Str?) -> [List<u8>] {
   files.flat_map(file => file.rows(header))
 }
 
+// True if `place` is where the record at `position` came from: all of the earlier files' records
+// come before it, and so do those on the lines above it.
+spec fn Place.is_of(self, position: Int, files: [File], header: Str?) -> Bool {
+  file = files.get(@file) else return false
+  @name == file.name
+    and file.header_lines(header) < @line_number <= lines_of(file.text).size
+    and position
+      == rows_of(files[..@file], header).size + @line_number - file.header_lines(header) - 1
+}
+
+// True if someone who opens the file of that name finds `line` there.
+spec fn Place.leads_to(self, line: [u8], files: [File]) -> Bool {
+  file = files.get(@file) else return false
+  @name == file.name and lines_of(file.text).get(@line_number - 1) == line
+}
+
+spec fn Place.is_before(self, other: Place) -> Bool {
+  @file < other.file or (@file == other.file and @line_number < other.line_number)
+}
+
 // Reads the files as one table. With no keys chosen, it's sorted by its first column.
 pub fn parse(files: [File], expects_header: Bool, chosen: [Choice]) -> Table {
   // The header is the first line. The records are all of the other lines, apart from a copy of the
@@ -106,14 +130,121 @@ pub fn parse(files: [File], expects_header: Bool, chosen: [Choice]) -> Table {
     chosen.map(choice => choice.sort_key(header))
   }
 
-  var layout = Layout { header, sort_keys, origins: [] }, parsed = List<Record>()
-  for file in files {
-    (header_lines, body) = file.split_header(header)
-    layout.origins.push(Origin { name: file.name, start: parsed.size, header_lines })
-    parsed = records.parse(body, layout.sort_keys, parsed) catch bad {
-      fail BadLine { place: layout.place_of(bad.position), text: bad.text }
+  read_rows(files, header, sort_keys)
+}
+
+fn read_rows(files: [File], header: Str?, sort_keys: [SortKey]) -> Table {
+  spec rows = rows_of(files, header)
+  claim if succeeds {
+    result.layout.header == header
+      and result.layout.sort_keys == sort_keys
+      and result.records.map(record => record.spelling()) == rows
+      and is_numbered(result.records)
+      and are_ranked_by(result.records, sort_keys)
+  }
+
+  // Each record's place leads to its very line, and not just to one that reads the same.
+  claim if succeeds {
+    every position, record in result.records {
+      result.layout.place_of(position).is_of(position, files, header)
+        and result.layout.place_of(position).leads_to(record.spelling(), files)
     }
   }
 
+  // Ties are settled by position, which is by file and then by line.
+  claim if succeeds {
+    every later in 0..result.records.size {
+      every earlier in 0..later {
+        result.layout.place_of(earlier).is_before(result.layout.place_of(later))
+      }
+    }
+  }
+
+  // Only a bad number is refused, and the place that's given is the first one's.
+  claim succeeds == every row in rows { accepts(sort_keys, row) }
+  claim if fails BadLine { place, .. } {
+    rows.find_where(row => not accepts(sort_keys, row)) is some(position)
+      and place.is_of(position, files, header)
+      and place.leads_to(rows[position], files)
+  }
+
+  var layout = Layout { header, sort_keys, origins: [] }, parsed = List<Record>()
+  for index, file in files {
+    invariant layout.header == header and layout.sort_keys == sort_keys
+    invariant layout.describes(files[..index], header)
+    invariant parsed.map(record => record.spelling()) == rows_of(files[..index], header)
+    invariant is_numbered(parsed) and are_ranked_by(parsed, sort_keys)
+
+    (header_lines, body) = file.split_header(header)
+    layout.origins.push(Origin { name: file.name, start: parsed.size, header_lines })
+    proof rows_around(files, header, index)
+    prove layout.describes(files[..index + 1], header)
+    parsed = records.parse(body, layout.sort_keys, parsed) catch bad {
+      place = layout.place_of(bad.position)
+      proof place_is_found(layout, bad.position, files[..index + 1], header)
+      prove place.is_of(bad.position, files, header)
+      proof place_leads_to_its_row(place, bad.position, files, header)
+      fail BadLine { place, text: bad.text }
+    }
+  }
+
+  prove every position in 0..rows.size {
+    if layout.place_of(position) returns place {
+      place.is_of(position, files, header) and place.leads_to(rows[position], files)
+    }
+  } by {
+    place_is_found(layout, position, files, header)
+  }
+
+  proof places_are_in_order(files, header)
   Table { layout, records: parsed }
+}
+
+spec fn Layout.describes(self, files: [File], header: Str?) -> Bool {
+  @origins.size == files.size and every index, origin in @origins {
+    origin.name == files[index].name
+      and origin.start == rows_of(files[..index], header).size
+      and origin.header_lines == files[index].header_lines(header)
+  }
+}
+
+proof fn rows_around(files: [File], header: Str?, index: Int) {
+  require 0 <= index < files.size
+  claim rows_of(files[..index + 1], header)
+    == rows_of(files[..index], header) + files[index].rows(header)
+  claim rows_of(files, header)
+    == rows_of(files[..index + 1], header) + rows_of(files[index + 1..], header)
+
+  flat_map_join(files[..index + 1], files[index + 1..], file => file.rows(header))
+}
+
+proof fn place_is_found(layout: Layout, position: Size, files: [File], header: Str?) {
+  require layout.describes(files, header), position < rows_of(files, header).size
+  claim if layout.place_of(position) returns place {
+    place.is_of(position, files, header) and place.leads_to(rows_of(files, header)[position], files)
+  }
+
+  if layout.place_of(position) returns place {
+    rows_around(files, header, place.file)
+    place_leads_to_its_row(place, position, files, header)
+  }
+}
+
+proof fn place_leads_to_its_row(place: Place, position: Int, files: [File], header: Str?) {
+  require place.is_of(position, files, header)
+  claim 0 <= position < rows_of(files, header).size
+  claim place.leads_to(rows_of(files, header)[position], files)
+
+  rows_around(files, header, place.file)
+}
+
+proof fn places_are_in_order(files: [File], header: Str?) {
+  claim every later in 0..files.size {
+    every earlier in 0..later {
+      rows_of(files[..earlier], header).size + files[earlier].rows(header).size
+        <= rows_of(files[..later], header).size
+    }
+  } by {
+    rows_around(files[..later], header, earlier)
+  }
 }
