@@ -44,7 +44,6 @@ fn find_header(files: [File]) -> Str? {
 
   index = try files.find_where(file => not file.text.is_empty())
   prove files[..index].flat_map(file => lines_of(file.text)).size == 0
-  proof flat_map_join(files[..index], files[index..], file => lines_of(file.text))
   proof flat_map_join([files[index]], files[index + 1..], file => lines_of(file.text))
   files[index].text.cut('\n').0
 }
@@ -82,7 +81,7 @@ spec fn rows_of(files: [File], header: Str?) -> [List<u8>] {
   files.flat_map(file => file.rows(header))
 }
 
-// True if `place` is where the record at `position` came from: all of the earlier files' records
+// True if this is where the record at `position` came from: all of the earlier files' records
 // come before it, and so do those on the lines above it.
 spec fn Place.is_of(self, position: Int, files: [File], header: Str?) -> Bool {
   file = files.get(@file) else return false
@@ -200,6 +199,8 @@ fn read_rows(files: [File], header: Str?, sort_keys: [SortKey]) -> Table {
   Table { layout, records: parsed }
 }
 
+// The rest of this file is only proof.
+
 spec fn Layout.describes(self, files: [File], header: Str?) -> Bool {
   @origins.size == files.size and every index, origin in @origins {
     origin.name == files[index].name
@@ -214,8 +215,6 @@ proof fn rows_around(files: [File], header: Str?, index: Int) {
     == rows_of(files[..index], header) + files[index].rows(header)
   claim rows_of(files, header)
     == rows_of(files[..index + 1], header) + rows_of(files[index + 1..], header)
-
-  flat_map_join(files[..index + 1], files[index + 1..], file => file.rows(header))
 }
 
 proof fn place_is_found(layout: Layout, position: Size, files: [File], header: Str?) {
@@ -234,8 +233,6 @@ proof fn place_leads_to_its_row(place: Place, position: Int, files: [File], head
   require place.is_of(position, files, header)
   claim 0 <= position < rows_of(files, header).size
   claim place.leads_to(rows_of(files, header)[position], files)
-
-  rows_around(files, header, place.file)
 }
 
 proof fn places_are_in_order(files: [File], header: Str?) {
@@ -244,7 +241,5 @@ proof fn places_are_in_order(files: [File], header: Str?) {
       rows_of(files[..earlier], header).size + files[earlier].rows(header).size
         <= rows_of(files[..later], header).size
     }
-  } by {
-    rows_around(files[..later], header, earlier)
   }
 }
