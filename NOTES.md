@@ -32,8 +32,8 @@
   twice is read twice, and an empty file adds nothing.
 - A file's last line ends with the file, even with no line feed. It's never joined to the next file's.
 - With two or more files, even empty ones, every `line N` in a heading, the timeline or a message is
-  `NAME line N`. N counts from 1 in that file. NAME is as given, except that control characters and
-  bytes that aren't UTF-8 are escaped, as in `\x09`.
+  `NAME line N`. N counts from 1 in that file. NAME is as given, except that control characters,
+  direction marks, bytes that aren't UTF-8 and the brace of a leading `{"` are escaped, as in `\x09`.
 - The first file that can't be read or isn't UTF-8 is refused by name, ahead of a bad number in any
   file, and of a key that doesn't fit the header.
 - The input has to be UTF-8. A blank line is a record, and a carriage return is kept as part of its

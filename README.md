@@ -19,6 +19,12 @@ This sorts by country, and then by amount, largest first:
     printf 'country\tamount\nUS\t9\nDE\t12.50\nUS\t100\nDE\t80\n' |
       ./unevensort --nodes 3,3 --header --key country --key amount:number:desc
 
+Any number of files can be given in place of standard input. They're sorted as one input, in the order
+given, and with two or more, each line number comes with its file's name, as in `tue.tsv line 2`. With
+`--header`, each file may begin with the same header, which is printed once and never sorted.
+
+    ./unevensort mon.tsv tue.tsv wed.tsv --nodes 400,250
+
 This shows each plan and what led to it, with a sample that's too small and a leader that restarts:
 
     seq -w 1000 | ./unevensort --nodes 600,400,300,200 --samples 1 --crash 0@70..400 --show timeline
@@ -50,18 +56,22 @@ The simulation runs in one process. A million records take about 1 s and 300 MB 
 100, and 15 s on 300, since the messages grow with the square of the number of nodes. A nearly full
 cluster needs smaller batches and more plans: 100 nodes take 30 s with 0.5% of their capacity to
 spare, and 3 minutes with 0.1%. By two keys, a million records take about 1.5 s and 400 MB on 4 nodes.
+A thousand files take about as long as one with the same records.
 
 ## What's proved, and what isn't
 **Proved,** for every input, seed and schedule of outages, of any sort that finishes or is refused:
 - Read in order, the pieces have every record once, with its line unchanged, in the order that the
   keys give, and with ties in their original order. This follows from the nodes' rules, and nothing
-  checks it as the program runs. The proof starts from the input's text and the keys' columns, kinds
+  checks it as the program runs. The proof starts from the files' text and the keys' columns, kinds
   and directions, and stops before the pieces are printed. Getting those from `--key` is only tested.
+- That original order is by file, and then by line. A file's last line never runs into the next file.
+- The file and line number that are worked out for a record, or for the first bad number, lead to
+  the very line that it came from, and not just to one that reads the same. Printing them is only tested.
 - Numbers are ordered by their exact value, however long they are and however they're written, and
   missing ones come last in both directions. Reading the records fails just when a number column has
   something else in it, and stops at the first such record.
-- The header is the first line, and the nodes are given only the lines below it. So it's never sorted
-  and takes none of their room.
+- The header is the input's first line. The nodes are given all of the other lines, except a file's
+  first line if that has the header's names. So it's never sorted and takes none of their room.
 - Every batch on the network has exactly the input's records of its run and interval. However late
   or often it arrives, a node holds exactly its interval's records from the runs that it has taken in.
 - No plan has pieces that overlap, even with two leaders or one that restarts.
@@ -80,7 +90,8 @@ spare, and 3 minutes with 0.1%. By two keys, a million records take about 1.5 s 
 The claims about the whole sort are on `sort` in src/cluster.stet. src/history.stet and
 src/coverage.stet, which are only proofs, say why they hold. Those about the default batch are in
 src/options.stet. The claims on `main` carry that to the table's keys, whose order is spelled out in
-src/ordering.stet and src/decimals.stet. src/magnitudes.stet has the proof about numbers.
+src/ordering.stet and src/decimals.stet. src/magnitudes.stet has the proof about numbers, and
+src/tables.stet has the claims about files, headers and line numbers.
 
 **Checked as it runs:** indexes, arithmetic, and conditions such as that a run exists.
 One that failed would be a panic, with no pieces. That none ever fails is only tested.
@@ -94,12 +105,14 @@ One that failed would be a panic, with no pieces. That none ever fails is only t
 - That the printed peak matches a count made from outside the nodes, and that it's no less than the
   output that's credited to the node.
 - The choice of leader, the network's losses and delays, crashes and cut-offs, the other totals, the
-  options, and reading the file and printing.
-- Finding a key's column in the header, refusing a bad key, and the line numbers and keys that
-  messages, headings and the timeline show.
+  options, and printing.
+- Reading the files in the order given, under the names given, and refusing the first that can't be read.
+- Finding a key's column in the header, refusing a bad key, and that messages, headings and the
+  timeline show the right record's keys, file and line.
 
 The tests crash each node at every tick of a small sort, generate clusters and faults, compare
-generated tables and keys with a slow model, and compare the built program with the system's stable sort.
+generated tables and keys with a slow model, compare generated files with the same records in one, and
+compare the built program with the system's stable sort.
 
 **Neither:** that a node keeps no copy of a run or a batch outside its storage. None does today, but
 no claim or test would count one.
