@@ -59,39 +59,40 @@ spare, and 3 minutes with 0.1%. By two keys, a million records take about 1.5 s 
 A thousand files take about as long as one with the same records.
 
 ## What's proved, and what isn't
-**Proved,** for every input, seed and schedule of outages, of any sort that finishes or is refused:
+**Proved,** for every input, seed and schedule of outages. The proofs start once the files and options
+have been read, and stop before anything is printed. They don't say that a sort ends.
 - Read in order, the pieces have every record once, with its line unchanged, in the order that the
-  keys give, and with ties in their original order. This follows from the nodes' rules, and nothing
-  checks it as the program runs. The proof starts from the files' text and the keys' columns, kinds
-  and directions, and stops before the pieces are printed. Getting those from `--key` is only tested.
-- That original order is by file, and then by line. A file's last line never runs into the next file.
+  keys give.
+- Records that tie are in the order of their files, and then of their lines. A file's last line never
+  runs into the next file.
 - The file and line number that are worked out for a record, or for the first bad number, lead to
-  the very line that it came from, and not just to one that reads the same. Printing them is only tested.
+  the very line that it came from, and not just to one that reads the same.
 - Numbers are ordered by their exact value, however long they are and however they're written, and
-  missing ones come last in both directions. Reading the records fails just when a number column has
-  something else in it, and stops at the first such record.
-- The header is the input's first line. The nodes are given all of the other lines, except a file's
-  first line if that has the header's names. So it's never sorted and takes none of their room.
-- Every batch on the network has exactly the input's records of its run and interval. However late
-  or often it arrives, a node holds exactly its interval's records from the runs that it has taken in.
+  missing ones come last in both directions. Anything else in a number column is refused, and a
+  number or an empty column never is.
+- With `--header`, the input's first line is the header. It isn't sorted and takes no node's room, and
+  the same goes for a later file's first line if it has the same names in the same order. Every other
+  line is sorted as a record, even a header that differs or that's further down a file.
+- However late or often a batch arrives, it never adds or hides a record. A node holds exactly its
+  interval's records from the runs that it has taken in.
 - No plan has pieces that overlap, even with two leaders or one that restarts.
-- What a node's storage keeps, plus the run or batch in hand, never exceeds the node's capacity. Its
-  peak is the most that this has come to, and the totals keep that across a crash. The compiler
-  checks that a node takes nothing from the input except through its storage, and its sample of keys.
-  The sampled keys, which every node is sent, don't count toward its capacity.
-- Dividing an interval gives pieces that join end to end and go only to nodes with room to spare.
-  The sampled records cut it into stretches, even if their keys are all the same, and no node gets a
-  whole stretch less than its proportion of the spare room.
-- A sort is refused only if the nodes that are never lost for good can't hold the input besides a
-  batch each, or there are none. One that finishes had room on its last tick.
+- The records that a node stores, plus the run or batch in hand, never exceed its capacity. Its peak
+  is the most that they have come to, even before a crash. The sampled keys, which every node is sent,
+  aren't counted, and may be far more than its capacity.
+- An interval is divided into pieces that join end to end, in proportion to the nodes' spare room, even
+  if every key is the same. This is measured in stretches between sampled records, and no node falls a
+  whole stretch short. Spare room is the leader's estimate, so a node can still be given too much.
+- A sort is refused for lack of room only if no node survives, or the survivors can't hold the input
+  after each sets aside a batch. A survivor is a node that's given no outage without an end. A sort
+  that finishes had room on its last tick.
 - Nodes that would have room with `--batch 1` have room with the default batch. If the survivors have
-  room with a batch of a hundredth of a node's share, a tiny node never makes the default smaller.
+  room with a batch of a hundredth of a node's share, the default is no smaller, however tiny a node is.
 
-The claims about the whole sort are on `sort` in src/cluster.stet. src/history.stet and
-src/coverage.stet, which are only proofs, say why they hold. Those about the default batch are in
-src/options.stet. The claims on `main` carry that to the table's keys, whose order is spelled out in
-src/ordering.stet and src/decimals.stet. src/magnitudes.stet has the proof about numbers, and
-src/tables.stet has the claims about files, headers and line numbers.
+The claims about the whole sort are on `sort` in src/cluster.stet, and src/history.stet and
+src/coverage.stet say why they hold. The claims on `main` tie the sort to the keys, whose order is
+spelled out in src/ordering.stet and src/decimals.stet. src/magnitudes.stet has the proof about numbers.
+The claims about files, headers and line numbers are in src/tables.stet, those about dividing are in
+src/dividing.stet, and those about the default batch are in src/options.stet.
 
 **Checked as it runs:** indexes, arithmetic, and conditions such as that a run exists.
 One that failed would be a panic, with no pieces. That none ever fails is only tested.
@@ -100,19 +101,20 @@ One that failed would be a panic, with no pieces. That none ever fails is only t
 - That a sort ends at all. The tests have it finish whenever the survivors have room, even with none
   to spare, and be refused with one record more.
 - That a long wait costs little, however many runs the input has.
-- That the sample is a fair one and the leader estimates spare room well, so that shares of the
-  records follow capacity, even in a flood.
+- That the nodes' shares of the records follow their capacity, even in a flood. That takes a fair
+  sample, a good estimate of spare room, and a leader that plans by them.
 - That the printed peak matches a count made from outside the nodes, and that it's no less than the
   output that's credited to the node.
 - The choice of leader, the network's losses and delays, crashes and cut-offs, the other totals, the
   options, and printing.
 - Reading the files in the order given, under the names given, and refusing the first that can't be read.
-- Finding a key's column in the header, refusing a bad key, and that messages, headings and the
-  timeline show the right record's keys, file and line.
+- Getting a key's column, kind and direction from `--key` and the header, and refusing a bad key.
+- That messages, headings and the timeline show the right record's keys, file and line.
 
 The tests crash each node at every tick of a small sort, generate clusters and faults, compare
 generated tables and keys with a slow model, compare generated files with the same records in one, and
 compare the built program with the system's stable sort.
 
 **Neither:** that a node keeps no copy of a run or a batch outside its storage. None does today, but
-no claim or test would count one.
+no claim or test would count one. The compiler only checks that a node takes nothing from the input
+except through its storage and its sample of keys.
