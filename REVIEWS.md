@@ -42,3 +42,53 @@ Each follows NOTES.md, but could hurt a user. The first four exit with 0, and gi
   200 keys, 1,000 nodes, extreme batches, samples and delays, and a wait of 100 million ticks.
 - Harsh networks are slow, but finish. A million records take about a minute on 4 nodes at 99% loss, on
   100 nodes at 50% loss, or on 100 nodes of which 40 crash in turn.
+
+## 2027-01-07, a second review, at 99e9c38
+Two bugs, one in speed and one in the size of the pieces. No record was lost or put out of order, and
+nothing panicked. The code is the same as in the review above, so its findings still stand.
+
+### Bugs
+1. **Long keys take minutes on many nodes.** A line with no tab, such as a JSON document, is all key.
+
+       python3 -c 'for i in range(10000): print("%05d" % (i * 7919 % 10000), "x" * 50000)' > wide
+       unevensort wide --nodes "$(yes 200 | head -100 | paste -sd,)" --show records > out
+
+   This should take seconds: there are no faults, half of the capacity is spare, and the first five
+   bytes decide the order. It takes 96 s and 4.3 GB, though the output is right. With a tab for the
+   space, it takes 2 s and 1.5 GB, and on four nodes of 5,000 it takes 1.4 s as it is. One long line
+   can be enough: 300 random six-digit lines and one of 20 MB took 19 s and 2.7 GB on 20 nodes of 20.
+2. **With a large `--batch`, the pieces aren't in proportion to capacity** (minor).
+
+       seq -w 1100 | unevensort --nodes 3000,3000 --batch 1000 --show summary
+
+   The two equal nodes should get about 550 records each, as they do with the default batch, since
+   SPEC.md has boundaries chosen "in proportion to their capacity". They get 1,000 and 100, with no
+   outage or overflow, on each of four seeds. A flood of one key is divided in the same way. With
+   `seq -w 101000`, `--nodes 300000,300000` and `--batch 100000`, they get 100,006 and 994, and
+   `--samples 1000` is no better. Shuffled, that input is divided evenly.
+
+### For the owner to decide
+Neither breaks a rule in NOTES.md, and both sorts come out right.
+1. **A node that's cut off briefly can come back and take nearly everything.** With `seq -w 100000`,
+   four nodes of 100,000 and `--cut-off 3@30..100`, the plan that node 3 made alone wins. The three
+   healthy nodes drop all that they've gathered, and node 3 overflows and ends with 99,376 records.
+   With `--crash` in place of `--cut-off`, the three get a third each. README.md does say that the
+   highest plan wins, but also that the nodes' shares follow their capacity.
+2. **A node that's due back can hold up a sort that doesn't need it.** With `seq -w 1000` and
+   `--nodes 502,502,502`, `--crash 2@0` finishes in 356 ticks. With `--crash 2@0..200000000`, the sort
+   waits for node 2, which takes 96 s, since the default batch leaves the other two four records
+   short. Adding `--batch 2` brings back the 356 ticks.
+
+Also noticed: `--delay 65536` is told "must be from 0 to 65535", but 0 is refused too.
+
+### What I tried
+- 30,000 random sorts on up to 30 nodes, with a node that fails up to 40 times running, many that fail
+  together, and outages just as long as the wait for a silent node. The inputs were sorted, reversed,
+  periodic, or floods of empty and NUL keys. I checked the order, the refusals, that a seed repeats a
+  run, the timeline's crashes and restarts, its counts of plans and overflows, the peaks, and that no
+  piece comes from a node that's out.
+- The size of each node's share, with large batches, huge capacities, cut-offs and heavy loss.
+- A million records with one large node and 99 tiny ones, 0 to 10,000 samples, and cut-offs (2 to 17 s).
+  With no room to spare they're slow, as NOTES.md says: 69 s on 4 nodes, and I stopped 10 after 130 s.
+- Long waits with large samples, and keys of 1 KB to 20 MB.
+- Options at and past their limits, and an input, a named pipe and a reader that each stall for 400 s.
