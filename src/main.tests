@@ -346,6 +346,46 @@ test "lines never run together, and no file's header is sorted" with scenarios {
   })
 }
 
+const exports: List<(Text, Text)> = [
+  ("mon.tsv", "id\tcity\n1\tRome\n2\tOslo\n"),
+  ("tue.tsv", "city\tid\nBern\t3\n"),
+  ("none.tsv", ""),
+  ("blank.tsv", "\n"),
+  ("mark.tsv", "\u{feff}"),
+  ("bad.tsv", "id\tn\na\t1e3\n"),
+  ("windows.tsv", "\u{feff}id\tn\r\nb\t2\r\n"),
+  ("bare.tsv", "c\t3\n"),
+  ("wider.tsv", "id\tn\tnote\nd\t4\tx\n"),
+]
+
+table Mismatch | options: Str                                | differs: Str | gave: Str {
+  swapped      | "mon.tsv tue.tsv --key city --show records" | "tue.tsv"    | "mon.tsv"
+  blank_first  | "none.tsv blank.tsv mon.tsv --key city"     | "mon.tsv"    | "blank.tsv"
+  only_a_mark  | "mon.tsv mark.tsv"                          | "mark.tsv"   | "mon.tsv"
+  wider        | "windows.tsv wider.tsv"                     | "wider.tsv"  | "windows.tsv"
+  no_header    | "bad.tsv none.tsv windows.tsv bare.tsv wider.tsv --key n:number" | "bare.tsv"
+    | "bad.tsv"
+}
+
+test "a file that doesn't begin with the header is refused, ahead of a bad key or number"
+    with scenarios {
+  mismatch = each(Mismatch.all)
+  with_files(exports, () => {
+    expect run_command("{mismatch.options} --nodes 9 --header")
+      == refusal(2, "{mismatch.differs} line 1: doesn't match the header at {mismatch.gave} line 1")
+  })
+}
+
+test "a later file that can't be read is refused ahead of a header that differs" with scenarios {
+  with_files(exports, () => {
+    write_file("binary", [u8(0xff)])
+    expect run_command("mon.tsv tue.tsv x --nodes 9 --header")
+      == refusal(2, `"x": no such file or folder`)
+    expect run_command("mon.tsv tue.tsv binary --nodes 9 --header")
+      == refusal(2, "binary isn't UTF-8")
+  })
+}
+
 test "the first file that can't be read is named, ahead of any bad number" with scenarios {
   missing = refusal(2, `"tue.tsv": no such file or folder`)
   with_files([("mon.tsv", "a\tx\n")], () => {
