@@ -68,6 +68,12 @@ spec fn names_of(line: [u8]) -> [u8] {
   if unmarked.last() == '\r' { unmarked[..unmarked.size - 1] } else { unmarked }
 }
 
+// True if the file's first line has the header's names, or if it has no bytes at all.
+spec fn File.fits(self, header: [u8]) -> Bool {
+  first = lines_of(@text).first() else return true
+  names_of(first) == names_of(header)
+}
+
 spec fn File.header_lines(self, header: Str?) -> Int {
   line = header else return 0
   first = lines_of(@text).first() else return 0
@@ -112,6 +118,11 @@ pub fn parse(files: [File], expects_header: Bool, chosen: [Choice]) -> Table {
     } else {
       not expects_header or lines.size == 0
     }
+  }
+
+  // No record is sorted under a header that its own file doesn't begin with.
+  claim if succeeds and result.layout.header is some(line) {
+    every file in files { file.fits(line) }
   }
 
   claim if succeeds {
