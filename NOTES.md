@@ -1,11 +1,6 @@
 # Notes
 
 ## Open questions
-- **With `--header`, what becomes of a later file's first line?** The ticket joins the files, which
-  would sort each day's copy of the header among the records, against rule 9. So a first line that has
-  just the header's names, in the same order, is the header again, and is left out. Any other first
-  line is a record, as in a join, even one that's meant as a header with other columns. Should that
-  be refused instead? It can't be told from a file that has no header.
 - **Should a lone file that isn't UTF-8 be named?** It isn't, since the output with one file stays as
   it was: "the input isn't UTF-8".
 
@@ -25,6 +20,7 @@
 9. The header is never sorted among the records, and never costs a node any room.
 10. Records that tie come out in the order of their files as given, and then of their lines.
 11. Every file name and line number that's printed leads to the very line that's meant.
+12. No record is sorted under a header that its own file doesn't begin with.
 
 ## Other rules
 - Several files are sorted as one input, in the order given, and every option applies to the whole.
@@ -56,9 +52,12 @@
   room.
 - The header is in no total, but line numbers count it everywhere. An empty input has no header, and a
   blank first line is a header with one column.
-- With several files, the header is the first line of the first that isn't empty. A later file's first
-  line is left out if it has the same names, whatever its byte order mark or carriage return. Further
-  down a file, such a line is a record.
+- With several files, the header is the first line of the first that isn't empty. Each later file that
+  has any bytes must begin with the same names in the same order, with or without a byte order mark or
+  carriage return, and that line is left out. Further down a file, such a line is a record.
+- The first file that begins otherwise is refused, and the message gives its line 1 and the header's.
+  That comes after any file that can't be read or isn't UTF-8, and ahead of a bad number or a key that
+  doesn't fit the header.
 - A key's name is a bad option when the input is empty, even with `--header`. So a job that sorts by
   name exits with 2 on an export of no bytes. One with just a header sorts.
 - `--show records` prints the header first, even if no records follow, and `--show all` begins with

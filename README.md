@@ -21,7 +21,8 @@ This sorts by country, and then by amount, largest first:
 
 Any number of files can be given in place of standard input. They're sorted as one input, in the order
 given, and with two or more, each line number comes with its file's name, as in `tue.tsv line 2`. With
-`--header`, each file may begin with the same header, which is printed once and never sorted.
+`--header`, every file that isn't empty has to begin with the same header, which is printed once and
+never sorted. A file with other columns is refused, and so is a later file that has no header.
 
     ./unevensort mon.tsv tue.tsv wed.tsv --nodes 400,250
 
@@ -70,9 +71,11 @@ have been read, and stop before anything is printed. They don't say that a sort 
 - Numbers are ordered by their exact value, however long they are and however they're written, and
   missing ones come last in both directions. Anything else in a number column is refused, and a
   number or an empty column never is.
-- With `--header`, the input's first line is the header. It isn't sorted and takes no node's room, and
-  the same goes for a later file's first line if it has the same names in the same order. Every other
-  line is sorted as a record, even a header that differs or that's further down a file.
+- With `--header`, the input's first line is the header, and a sort only starts if every file that isn't
+  empty begins with the same names in the same order. Those lines aren't sorted and take no node's room.
+  Every other line is sorted as a record, even a header that's further down a file.
+- A file is refused for its header only if that differs. It's the first such file, and it's refused
+  ahead of a bad number or a key that doesn't fit the header.
 - However late or often a batch arrives, it never adds or hides a record. A node holds exactly its
   interval's records from the runs that it has taken in.
 - No plan has pieces that overlap, even with two leaders or one that restarts.

@@ -8,7 +8,7 @@ import ./input { Input }
 import ./options { Options }
 import ./records { is_sorting_of }
 import ./report
-import ./tables { BadLine, File, Table }
+import ./tables { BadLine, File, OtherHeader, Table }
 
 fn explain(failure: Failure, source: Input) -> LogLine {
   match failure {
@@ -28,6 +28,12 @@ fn refuse_key(bad: BadKey) -> u8 {
 fn refuse_line(bad: BadLine) -> u8 {
   place = system.unquoted_line(bad.place.text())
   io.report(2, "unevensort: {place}: {quoted(bad.text)} isn't a number")
+}
+
+fn refuse_header(bad: OtherHeader) -> u8 {
+  place = system.unquoted_line(bad.place.text())
+  expected = system.unquoted_line(bad.expected.text())
+  io.report(2, "unevensort: {place}: doesn't match the header at {expected}")
 }
 
 type NotUtf8 { name: Text? }
@@ -73,6 +79,7 @@ fn main() -> u8 {
 
   parsed = tables.parse(files, chosen.header, wanted) catch e {
     return match e {
+      OtherHeader(bad) => refuse_header(bad)
       BadKey(bad) => refuse_key(bad)
       BadLine(bad) => refuse_line(bad)
     }

@@ -328,13 +328,12 @@ table Pair        | options: Str              | first: Str | second: Str        
   unfinished_line | ""                        | "b"        | "a"                   | "a\nb\n"
   no_header       | ""                        | "id\n"     | "id\n"                | "id\nid\n"
   both_empty      | "--header"                | ""         | ""                    | ""
-  one_header      | "--header"                | "id\nb\n"  | "a\n"                 | "id\na\nb\n"
+  one_header      | "--header"                | "id\nb\na" | ""                    | "id\na\nb\n"
   late_header     | "--header --key id"       | ""         | "id\nb\na\n"          | "id\na\nb\n"
-  bare_header     | "--header --key id"       | "id"       | "b\na\n"              | "id\na\nb\n"
+  bare_header     | "--header --key id"       | "id"       | "id\nb\na\n"          | "id\na\nb\n"
   two_headers     | "--header --key n:number" | "n\n10\n"  | "n\n9\n"              | "n\n9\n10\n"
   from_windows    | "--header"                | "id\nb\n"  | "\u{feff}id\r\na\r\n" | "id\na\r\nb\n"
   blank_header    | "--header"                | "\nb\n"    | "\na\n"               | "\na\nb\n"
-  other_names     | "--header"                | "id\nb\n"  | "id\tn\n"             | "id\nb\nid\tn\n"
   further_down    | "--header"                | "id\nid\n" | "id\nid\n"            | "id\nid\nid\n"
 }
 
@@ -474,14 +473,15 @@ test "the first bad number is given by its file and line" with scenarios {
     ("mon.tsv", "a\t1\nb\t2\n"),
     ("tue.tsv", "c\t3\nd\t\ne\t5\nf\t1e3\n"),
     ("wed.tsv", "g\tx\n"),
+    ("thu.tsv", "a\t1\ng\tx\n"),
   ]
   with_files(files, () => {
     expect run_command("mon.tsv tue.tsv wed.tsv --nodes 3 --key 2:number")
       == refusal(2, `tue.tsv line 4: "1e3" isn't a number`)
     expect run_command("tue.tsv tue.tsv --nodes 3 --key 1:number --header")
       == refusal(2, `tue.tsv line 2: "d" isn't a number`)
-    expect run_command("mon.tsv wed.tsv --nodes 3 --key 2:number --header")
-      == refusal(2, `wed.tsv line 1: "x" isn't a number`)
+    expect run_command("mon.tsv thu.tsv --nodes 3 --key 2:number --header")
+      == refusal(2, `thu.tsv line 2: "x" isn't a number`)
     expect run_command("tue.tsv --nodes 3 --key 2:number")
       == refusal(2, `line 4: "1e3" isn't a number`)
   })

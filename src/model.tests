@@ -105,7 +105,17 @@ test "any keys give the model's order, through overflows and a crash" (
   })
 }
 
-data Day { rows: DayRows, has_header: Bool, is_unfinished: Bool }
+// How a file begins when there are headers.
+table Top  | line: Str {
+  plain    | "c0\tc1\tc2\tc3\n"
+  marked   | "\u{feff}c0\tc1\tc2\tc3\n"
+  returned | "c0\tc1\tc2\tc3\r\n"
+  windows  | "\u{feff}c0\tc1\tc2\tc3\r\n"
+  swapped  | "c1\tc0\tc2\tc3\n"
+  absent   | ""
+}
+
+data Day { rows: DayRows, top: Top, is_unfinished: Bool }
 
 type DayRows = List<Row> where it.size <= 5
 type Days = List<Day> where 1 <= it.size <= 4
@@ -113,7 +123,7 @@ type Order = List<Pick> where 2 <= it.size <= 5
 
 fn Day.lines(self, uses_headers: Bool) -> List<Text> {
   rows = @rows.map(row => row.line())
-  if uses_headers and @has_header { [header_line] + rows } else { rows }
+  if uses_headers and @top is not :absent { [copy @top.line] + rows } else { rows }
 }
 
 fn Day.text(self, uses_headers: Bool) -> Text {
@@ -122,23 +132,28 @@ fn Day.text(self, uses_headers: Bool) -> Text {
   if @is_unfinished and lines.last() != "\n" { text.trim_suffix("\n") } else { text }
 }
 
-fn is_header_of(joined: Str, line: Str) -> Bool {
-  not joined.is_empty() and joined.lines()[0] == line.lines()[0]
-}
+fn names_on(line: Str) -> Str { line.lines()[0].trim_prefix("\u{feff}") }
 
-test "several files print what one would, apart from where each line is" (
+test "several files print what one would, apart from where each line is, or one is refused" (
   days: Days,
   order: Order,
   wishes: Wishes,
   uses_headers: Bool,
   seed: u8,
 ) with scenarios {
-  var names = List<Text>(), joined = "", places = List<Text>()
+  var names = List<Text>(), joined = "", places = List<Text>(), refusal: Text? = none
   for pick in order {
     name = "day{pick % days.size}"
     names.push(name)
     for index, line in days[pick % days.size].lines(uses_headers) {
-      if uses_headers and index == 0 and is_header_of(joined, line) { continue }
+      if uses_headers and index == 0 and not joined.is_empty() {
+        if refusal is none and names_on(line) != names_on(joined) {
+          refusal = "unevensort: {name} line 1: doesn't match the header at {places[0]}\n"
+        }
+
+        continue
+      }
+
       joined.add(line)
       places.push("{name} line {index + 1}")
     }
@@ -157,6 +172,7 @@ test "several files print what one would, apart from where each line is" (
         expected.stderr = expected.stderr.replace(": line {index + 1}:", ": {place}:")
       }
 
+      if refusal is some(stderr) { expected = CommandResult { exit_code: 2, stderr } }
       expect run_command("{names.join(" ")} {command} --show {show}") == expected
     }
   })

@@ -30,6 +30,9 @@ pub data Table { layout: Layout, records: List<Record> }
 // The first line that has something else where a key wants a number.
 pub data BadLine { place: Place, text: Text }
 
+// The first line of a file that doesn't begin with the header, and the line that gave the header.
+pub data OtherHeader { place: Place, expected: Place }
+
 // Positions count only the records, from 0 and through all of the files.
 pub fn Layout.place_of(self, position: Size) -> Place {
   file = @origins.partition_point(origin => origin.start <= position) - 1
@@ -37,29 +40,54 @@ pub fn Layout.place_of(self, position: Size) -> Place {
   Place { file, name: origin.name, line_number: origin.header_lines + position - origin.start + 1 }
 }
 
-// The header is the first line of the first file that has any. An empty input has no header.
+fn File.first_line(self) -> Str {
+  claim if not @text.is_empty() { lines_of(@text).first() == result.bytes }
+
+  @text.cut('\n').0
+}
+
+fn File.begins_otherwise(self, header: Str) -> Bool {
+  claim result == not @fits(header)
+
+  not @text.is_empty() and choices.bare_header(@first_line()) != choices.bare_header(header)
+}
+
+fn top_of(files: [File], file: Size) -> Place {
+  Place { file, name: files[file].name, line_number: 1 }
+}
+
+// The header is the first line of the first file that has any, and each later one has to begin
+// with it too. An empty input has no header.
 fn find_header(files: [File]) -> Str? {
   spec lines = files.flat_map(file => lines_of(file.text))
-  claim if result is some(header) { lines.first() == header.bytes } else { lines.size == 0 }
+  claim if succeeds {
+    if result is some(header) { lines.first() == header.bytes } else { lines.size == 0 }
+  }
+
+  // Only a file that differs is refused, and it's the first.
+  claim succeeds == (lines.size == 0 or every file in files { file.fits(lines[0]) })
+  claim if fails OtherHeader { place, expected } {
+    lines.size > 0
+      and files.find_where(file => not file.fits(lines[0])) == place.file
+      and files.find_where(file => file.text.size > 0) == expected.file
+      and place.is_top_line(files)
+      and expected.is_top_line(files)
+  }
 
   index = try files.find_where(file => not file.text.is_empty())
   prove files[..index].flat_map(file => lines_of(file.text)).size == 0
   proof flat_map_join([files[index]], files[index + 1..], file => lines_of(file.text))
-  files[index].text.cut('\n').0
+  header = files[index].first_line()
+  other = files.find_where(file => file.begins_otherwise(header)) else return header
+  fail OtherHeader { place: top_of(files, other), expected: top_of(files, index) }
 }
 
-// Returns how many lines the header takes in this file, and the lines that are left. Every file
-// may begin with it, since each is an export of its own.
+// Returns how many lines the header takes in this file, and the lines that are left.
 fn File.split_header(self, header: Str?) -> (Size, Str) {
   claim result.0 == @header_lines(header) and lines_of(result.1) == @rows(header)
 
-  line = header else return (0, @text)
-  (first, body) = @text.cut('\n')
-  if @text.is_empty() or choices.bare_header(first) != choices.bare_header(line) {
-    return (0, @text)
-  }
-
-  (1, body else "")
+  if header is none or @text.is_empty() { return (0, @text) }
+  (1, @text.cut('\n').1 else "")
 }
 
 // A byte order mark and a carriage return are no part of a header's names.
@@ -75,9 +103,7 @@ spec fn File.fits(self, header: [u8]) -> Bool {
 }
 
 spec fn File.header_lines(self, header: Str?) -> Int {
-  line = header else return 0
-  first = lines_of(@text).first() else return 0
-  if names_of(first) == names_of(line) { 1 } else { 0 }
+  if header is none or lines_of(@text).size == 0 { 0 } else { 1 }
 }
 
 spec fn File.rows(self, header: Str?) -> [List<u8>] { lines_of(@text)[@header_lines(header)..] }
@@ -103,14 +129,19 @@ spec fn Place.leads_to(self, line: [u8], files: [File]) -> Bool {
   @name == file.name and lines_of(file.text).get(@line_number - 1) == line
 }
 
+spec fn Place.is_top_line(self, files: [File]) -> Bool {
+  file = files.get(@file) else return false
+  @name == file.name and @line_number == 1
+}
+
 spec fn Place.is_before(self, other: Place) -> Bool {
   @file < other.file or (@file == other.file and @line_number < other.line_number)
 }
 
 // Reads the files as one table. With no keys chosen, it's sorted by its first column.
 pub fn parse(files: [File], expects_header: Bool, chosen: [Choice]) -> Table {
-  // The header is the first line. The records are all of the other lines, apart from a copy of the
-  // header that begins a file.
+  // The header is the first line. The records are all of the other lines, apart from the copy of
+  // the header that begins each later file.
   spec lines = files.flat_map(file => lines_of(file.text))
   claim if succeeds {
     if result.layout.header is some(line) {
@@ -124,6 +155,10 @@ pub fn parse(files: [File], expects_header: Bool, chosen: [Choice]) -> Table {
   claim if succeeds and result.layout.header is some(line) {
     every file in files { file.fits(line) }
   }
+
+  // A file that differs is refused as that, whatever is wrong with the keys or the numbers.
+  claim (fails OtherHeader)
+    == (expects_header and lines.size > 0 and any file in files { not file.fits(lines[0]) })
 
   claim if succeeds {
     result.records.map(record => record.spelling()) == rows_of(files, result.layout.header)
