@@ -153,6 +153,16 @@ test "a flood of one number is divided, and shown as each line has it" with scen
   })
 }
 
+test "a Windows line end is no part of a key" with scenarios {
+  end = each("\n", "")
+  with_tool(() => {
+    expect run_command("--nodes 3 --key 2 --show records", input: "1\tx\r\n2\tx{end}")
+      == CommandResult { stdout: "1\tx\r\n2\tx\n" }
+    expect run_command("--nodes 3 --key 2", input: "1\tx\r\n2\tx\r\r{end}").stdout.lines()[0]
+      == `piece 1: node 0, 2 records, from "x" (line 1) to "x�" (line 2)`
+  })
+}
+
 test "the first bad number is refused, ahead of any lack of room" with scenarios {
   text = each("1e3", " ", `"5"`, `1\2`, "x".repeat(5000))
   with_tool(() => {
@@ -342,6 +352,20 @@ test "lines never run together, and no file's header is sorted" with scenarios {
   with_files([("a", pair.first), ("b", pair.second)], () => {
     expect run_command("a b --nodes 3 --show records {pair.options}", input: "unread\n")
       == CommandResult { stdout: pair.output }
+  })
+}
+
+test "files with mixed line ends are sorted as one table" with scenarios {
+  files: List<(Text, Text)> = [
+    ("mon.tsv", "\u{feff}id\tcity\r\n1\tRome\r\n2\tOslo\r\n3\t\r\n4\tRome"),
+    ("none.tsv", ""),
+    ("tue.tsv", "id\tcity\n5\tOslo\n6\n7\tRome\n"),
+  ]
+  options = "--nodes 4,4,4 --cut-off 2@10..90 --header --key city --show records"
+  with_files(files, () => {
+    expect run_command("mon.tsv none.tsv tue.tsv {options}") == CommandResult {
+      stdout: "\u{feff}id\tcity\r\n3\t\r\n6\n2\tOslo\r\n5\tOslo\n1\tRome\r\n4\tRome\n7\tRome\n",
+    }
   })
 }
 
