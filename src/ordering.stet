@@ -34,3 +34,9 @@ pub spec fn comes_first(sort_keys: [SortKey], a: [u8], b: [u8]) -> Bool {
   if puts_first(key, cell(key, b), cell(key, a)) { return false }
   comes_first(sort_keys[1..], a, b)
 }
+
+// Giving a line a Windows line end changes none of its keys, and so nothing about the order.
+pub proof fn line_end_changes_no_key(key: SortKey, line: [u8]) {
+  require line.last() != '\r'
+  claim cell(key, line + ['\r']) == cell(key, line)
+}
