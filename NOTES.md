@@ -41,8 +41,8 @@
   missing. Missing numbers tie, and come last in both directions.
 - Anything else in a number column is bad input, even where an earlier key would decide. The message
   gives the first such line, and the text of its first such key.
-- One carriage return that ends a line is ignored when reading a number or a column's name, but is
-  part of a text key. A byte order mark that starts the header isn't part of the first name. Without
+- One carriage return that ends a line is no part of any key or of a column's name. A second one, or
+  one elsewhere in the line, is part of its column. A byte order mark that starts the header isn't part of the first name. Without
   `--header`, it's part of the first record's first column.
 - A key's COLUMN is what's left after taking off a final `:desc`, and then a final `:number`. If it's
   all digits, it's a position, however large. Otherwise it's a name, matched exactly.
@@ -63,8 +63,8 @@
 - `--show records` prints the header first, even if no records follow, and `--show all` begins with
   `header: ` and that line. The summary and the timeline leave it out, and a refused sort prints nothing.
 - Headings and the timeline's dividing points show all of a record's keys, in key order, as its line
-  has them. They leave out the carriage return after a number, since it's no part of that key. In a
-  text key it shows as U+FFFD, as any control character does.
+  has them. They and messages leave out a carriage return that's no part of the key. In a heading or
+  the timeline, any other shows as U+FFFD, as any control character does.
 - The input is in a shared, read-only store that doesn't fail. Each node reads its own share, and the
   others take that share over while it's down.
 - A storage limit counts records, whatever their length: those that a node keeps, and those that it

@@ -13,11 +13,11 @@ pub data NotANumber { text: Text }
 pub const first_column: List<SortKey> = [SortKey { column: 0 }]
 
 // Returns this key as `line` has it. A column that the line doesn't reach is empty, and a carriage
-// return that ends the line is no part of a number.
+// return that ends the line is no part of any key.
 pub fn SortKey.text_in(self, line: [u8]) -> [u8] {
   claim result == cell(self, line)
 
-  columns = if @is_number { line.strip_suffix("\r") else line } else { line }
+  columns = line.strip_suffix("\r") else line
   columns.split('\t').get(@column) else []
 }
 

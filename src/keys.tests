@@ -9,7 +9,7 @@ fn SortKey.reversed(self) -> SortKey { SortKey { ..self, is_descending: true } }
 
 test "tabs separate columns, whatever the quotes, and a column that's not there is empty" {
   expect [0, 1, 2, 3, 4].map(column => SortKey { column }.text_in("\"a\tb\"\t\tc\r").utf8_lossy())
-    == ["\"a", "b\"", "", "c\r", ""]
+    == ["\"a", "b\"", "", "c", ""]
 }
 
 test "the first key decides, and the next settles its ties" {
@@ -79,8 +79,9 @@ test "the next key settles numbers that tie, and no others" {
     == ["-1.5\tz", "-1\ta", "1.0\ty", "1\tz", "1.5\ta", "\ta", "\tb"]
 }
 
-test "a number ignores only one carriage return, which has to end the line" {
+test "a key ignores only one carriage return, which has to end the line" {
   expect encode([amount], "7\r\r") fails NotANumber { text: "7\r" }
   expect encode([amount], "7\r\tx") fails NotANumber { text: "7\r" }
-  expect encode([first], "7\r") > encode([first], "7")
+  expect encode([first], "7\r") == encode([first], "7")
+  expect encode([first], each("7\r\r", "7\r\tx")) > encode([first], "7")
 }

@@ -109,7 +109,8 @@ test "prints each line just as it came, in a stable order" (drawn: OddLines) wit
   var lines = List<(Text, Text)>()
   for position, (key, has_rest) in drawn {
     rest = if has_rest { "\t{99 - position}\t" } else { "" }
-    lines.push((key.spelling, "{key.spelling}{rest}\n"))
+    text = if has_rest { key.spelling } else { key.spelling.trim_suffix("\r") }
+    lines.push((text, "{key.spelling}{rest}\n"))
   }
 
   input = lines.map(line => line.1).join("")

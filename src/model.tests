@@ -34,15 +34,21 @@ data Wish { column: Column, is_number: Bool, is_descending: Bool, is_named: Bool
 type Rows = List<Row> where it.size <= 24
 type Wishes = List<Wish> where 1 <= it.size <= 4
 
-fn Row.cell(self, column: Column) -> Text {
+fn Row.written(self, column: Column) -> Text {
   if column >= @width { return "" }
   pick = @picks[column]
   text = if column % 2 == 0 { texts[pick % texts.size] } else { amounts[pick % amounts.size].0 }
   if @has_return and column == @width - 1 { "{text}\r" } else { text }
 }
 
+// One carriage return that ends the line is no part of a key.
+fn Row.cell(self, column: Column) -> Text {
+  text = @written(column)
+  if column == @width - 1 { text.trim_suffix("\r") } else { text }
+}
+
 fn Row.line(self) -> Text {
-  "{List.filled_by(@width, column => @cell(column)).join("\t")}\n"
+  "{List.filled_by(@width, column => @written(column)).join("\t")}\n"
 }
 
 fn Row.value(self, column: Column) -> Int? {

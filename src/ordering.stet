@@ -4,7 +4,7 @@ import ./keys { SortKey }
 
 // The text of a key's column, which is empty if the line doesn't reach it.
 pub spec fn cell(key: SortKey, line: [u8]) -> [u8] {
-  columns = if key.is_number and line.last() == '\r' { line[..line.size - 1] } else { line }
+  columns = if line.last() == '\r' { line[..line.size - 1] } else { line }
   if key.column < columns.parts('\t').size { columns.parts('\t')[key.column] } else { [] }
 }
 
