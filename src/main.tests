@@ -164,6 +164,32 @@ test "a Windows line end is no part of a key" with scenarios {
   })
 }
 
+table Marked | options: Str                      | input: Str                     | output: Str {
+  joined     | "--nodes 4,3"                     | "\u{feff}a\nc\n\u{feff}b\nd\n" | "\u{feff}a\n\u{feff}b\nc\nd\n"
+  numbers    | "--nodes 5,4 --key 1:number:desc" | "\u{feff}2\r\n10\r\n\u{feff}\r\n\u{feff}2.0\n3\n2\n"
+    | "10\r\n3\n\u{feff}2\r\n\u{feff}2.0\n2\n\u{feff}\r\n"
+  elsewhere  | "--nodes 6,5 --key 1 --key 2"
+    | "\u{feff}\u{feff}a\nb\r\r\nb\r\tx\nb\t\u{feff}a\nb\tz\r\n\u{feff}b\r\nb\n"
+    | "\u{feff}b\r\nb\nb\tz\r\nb\t\u{feff}a\nb\r\r\nb\r\tx\n\u{feff}\u{feff}a\n"
+}
+
+test "one byte order mark that begins a line is no part of a key" with scenarios {
+  marked = each(Marked.all)
+  with_tool(() => {
+    expect run_command("{marked.options} --show records", input: marked.input)
+      == CommandResult { stdout: marked.output }
+  })
+}
+
+test "headings, the timeline and messages show a key without its mark or line end" with scenarios {
+  plain = "pear\nfig\nkiwi\napple\n"
+  dressed = plain.lines().map(line => "\u{feff}{line}\r\n").join("")
+  command = "--nodes 3,3 {each("--show summary", "--show timeline", "--key 1:number")}"
+  with_tool(() => {
+    expect run_command(command, input: dressed) == run_command(command, input: plain)
+  })
+}
+
 test "the first bad number is refused, ahead of any lack of room" with scenarios {
   text = each("1e3", " ", `"5"`, `1\2`, "x".repeat(5000))
   with_tool(() => {
@@ -353,6 +379,13 @@ test "lines never run together, and no file's header is sorted" with scenarios {
   with_files([("a", pair.first), ("b", pair.second)], () => {
     expect run_command("a b --nodes 3 --show records {pair.options}", input: "unread\n")
       == CommandResult { stdout: pair.output }
+  })
+}
+
+test "each file may begin with a byte order mark" with scenarios {
+  with_files([("a.tsv", "\u{feff}a\nc\n"), ("b.tsv", "\u{feff}b\nd\n")], () => {
+    expect run_command("a.tsv b.tsv --nodes 4,3 --show records")
+      == CommandResult { stdout: "\u{feff}a\n\u{feff}b\nc\nd\n" }
   })
 }
 
