@@ -2,8 +2,20 @@
 import server/scenarios { CommandResult, run_command, write_file }
 import ./main
 
-// Texts that begin with one another, and one with bytes at each end of the range.
-const texts: List<Text> = ["", "a", "a\u{0}", "a\u{8}", "a\r", "ab", "B", "\u{10ffff}", "10", "9"]
+// Texts that begin with one another, one with bytes at each end of the range, and a marked one.
+const texts: List<Text> = [
+  "",
+  "\u{feff}a",
+  "a",
+  "a\u{0}",
+  "a\u{8}",
+  "a\r",
+  "ab",
+  "B",
+  "\u{10ffff}",
+  "10",
+  "9",
+]
 
 // Each number is given with its value in hundredths.
 const amounts: List<(Text, Int?)> = [
@@ -28,7 +40,7 @@ type Column = Size where it < 4
 type Width = Size where 1 <= it <= 4
 
 // The first and third columns are text, and the others are numbers. A line may stop short.
-data Row { picks: [Pick; 4], width: Width, has_return: Bool }
+data Row { picks: [Pick; 4], width: Width, has_mark: Bool, has_return: Bool }
 data Wish { column: Column, is_number: Bool, is_descending: Bool, is_named: Bool }
 
 type Rows = List<Row> where it.size <= 24
@@ -38,12 +50,14 @@ fn Row.written(self, column: Column) -> Text {
   if column >= @width { return "" }
   pick = @picks[column]
   text = if column % 2 == 0 { texts[pick % texts.size] } else { amounts[pick % amounts.size].0 }
-  if @has_return and column == @width - 1 { "{text}\r" } else { text }
+  mark = if @has_mark and column == 0 { "\u{feff}" } else { "" }
+  if @has_return and column == @width - 1 { "{mark}{text}\r" } else { "{mark}{text}" }
 }
 
-// One carriage return that ends the line is no part of a key.
+// One mark that begins the line is no part of a key, and nor is one carriage return that ends it.
 fn Row.cell(self, column: Column) -> Text {
-  text = @written(column)
+  written = @written(column)
+  text = if column == 0 { written.trim_prefix("\u{feff}") } else { written }
   if column == @width - 1 { text.trim_suffix("\r") } else { text }
 }
 

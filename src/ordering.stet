@@ -35,8 +35,13 @@ pub spec fn comes_first(sort_keys: [SortKey], a: [u8], b: [u8]) -> Bool {
   comes_first(sort_keys[1..], a, b)
 }
 
-// Giving a line a Windows line end changes none of its keys, and so nothing about the order.
-pub proof fn line_end_changes_no_key(key: SortKey, line: [u8]) {
-  require line.last() != '\r'
-  claim cell(key, line + ['\r']) == cell(key, line)
+// Giving a line a byte order mark, a Windows line end or both changes none of its keys, and so
+// nothing about the order.
+pub proof fn marks_and_line_ends_change_no_key(key: SortKey, line: [u8]) {
+  spec mark = "\u{feff}".bytes
+  claim if line.last() != '\r' { cell(key, line + ['\r']) == cell(key, line) }
+  claim if not line.starts_with(mark) { cell(key, mark + line) == cell(key, line) }
+  claim if line.last() != '\r' and not line.starts_with(mark) {
+    cell(key, mark + line + ['\r']) == cell(key, line)
+  }
 }
