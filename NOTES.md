@@ -21,6 +21,8 @@
 10. Records that tie come out in the order of their files as given, and then of their lines.
 11. Every file name and line number that's printed leads to the very line that's meant.
 12. No record is sorted under a header that its own file doesn't begin with.
+13. A table sorts in the same order with or without byte order marks and Windows line ends, and every
+    line still comes out unchanged.
 
 ## Other rules
 - Several files are sorted as one input, in the order given, and every option applies to the whole.
@@ -32,8 +34,8 @@
   direction marks, bytes that aren't UTF-8 and the brace of a leading `{"` are escaped, as in `\x09`.
 - The first file that can't be read or isn't UTF-8 is refused by name, ahead of a bad number in any
   file, and of a key that doesn't fit the header.
-- The input has to be UTF-8. A blank line is a record, and a carriage return is kept as part of its
-  line.
+- The input has to be UTF-8. A blank line is a record, and a byte order mark or a carriage return
+  is printed with its line.
 - Tabs separate columns, and quotes mean nothing special. A column that a line doesn't reach is empty.
 - Text is compared byte by byte, so "10" comes before "9", and a prefix before the longer text.
   `:desc` reverses that key alone, so empty text then comes last.
@@ -41,9 +43,9 @@
   missing. Missing numbers tie, and come last in both directions.
 - Anything else in a number column is bad input, even where an earlier key would decide. The message
   gives the first such line, and the text of its first such key.
-- One carriage return that ends a line is no part of any key or of a column's name. A second one, or
-  one elsewhere in the line, is part of its column. A byte order mark that starts the header isn't part of the first name. Without
-  `--header`, it's part of the first record's first column.
+- One byte order mark that begins a line, any line, is no part of any key or of a column's name. Nor is
+  one carriage return that ends it. A second one, or one elsewhere in the line, is part of its column.
+  A file with just a mark isn't empty: it has one blank line.
 - A key's COLUMN is what's left after taking off a final `:desc`, and then a final `:number`. If it's
   all digits, it's a position, however large. Otherwise it's a name, matched exactly.
 - These are bad options, and the message quotes the key: an empty COLUMN, position 0, a position
@@ -63,8 +65,8 @@
 - `--show records` prints the header first, even if no records follow, and `--show all` begins with
   `header: ` and that line. The summary and the timeline leave it out, and a refused sort prints nothing.
 - Headings and the timeline's dividing points show all of a record's keys, in key order, as its line
-  has them. They and messages leave out a carriage return that's no part of the key. In a heading or
-  the timeline, any other shows as U+FFFD, as any control character does.
+  has them. They and messages leave out a mark or a carriage return that's no part of the key. In a
+  heading or the timeline, any other carriage return shows as U+FFFD, as any control character does.
 - The input is in a shared, read-only store that doesn't fail. Each node reads its own share, and the
   others take that share over while it's down.
 - A storage limit counts records, whatever their length: those that a node keeps, and those that it

@@ -13,8 +13,9 @@ is the text before the first tab. Here a flood of one key is divided, and node 1
 
 `--key COLUMN[:number][:desc]` sorts by a tab-separated column, as text or as a decimal number of any
 length. It can be repeated, and each key settles the ties of those before it. COLUMN is a position from
-1, or with `--header`, a name from the first line, which then stays on top. NOTES.md has the exact rules.
-This sorts by country, and then by amount, largest first:
+1, or with `--header`, a name from the first line, which then stays on top. A byte order mark that
+begins a line and a Windows line end are printed, but are no part of any key. NOTES.md has the exact
+rules. This sorts by country, and then by amount, largest first:
 
     printf 'country\tamount\nUS\t9\nDE\t12.50\nUS\t100\nDE\t80\n' |
       ./unevensort --nodes 3,3 --header --key country --key amount:number:desc
@@ -64,6 +65,7 @@ A thousand files take about as long as one with the same records.
 have been read, and stop before anything is printed. They don't say that a sort ends.
 - Read in order, the pieces have every record once, with its line unchanged, in the order that the
   keys give.
+- Giving a line a byte order mark or a Windows line end, if it has none, changes none of its keys.
 - Records that tie are in the order of their files, and then of their lines. A file's last line never
   runs into the next file.
 - The file and line number that are worked out for a record, or for the first bad number, lead to

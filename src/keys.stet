@@ -12,12 +12,13 @@ pub data NotANumber { text: Text }
 
 pub const first_column: List<SortKey> = [SortKey { column: 0 }]
 
-// Returns this key as `line` has it. A column that the line doesn't reach is empty, and a carriage
-// return that ends the line is no part of any key.
+// Returns this key as `line` has it. A column that the line doesn't reach is empty. A byte order
+// mark that begins the line is no part of any key, and nor is a carriage return that ends it.
 pub fn SortKey.text_in(self, line: [u8]) -> [u8] {
   claim result == cell(self, line)
 
-  columns = line.strip_suffix("\r") else line
+  unmarked = line.strip_prefix("\u{feff}") else line
+  columns = unmarked.strip_suffix("\r") else unmarked
   columns.split('\t').get(@column) else []
 }
 

@@ -2,10 +2,16 @@
 import ./decimals
 import ./keys { SortKey }
 
+// A line without one byte order mark that begins it, or one carriage return that ends it.
+pub spec fn bare(line: [u8]) -> [u8] {
+  unmarked = if line.starts_with("\u{feff}") { line[3..] } else { line }
+  if unmarked.last() == '\r' { unmarked[..unmarked.size - 1] } else { unmarked }
+}
+
 // The text of a key's column, which is empty if the line doesn't reach it.
 pub spec fn cell(key: SortKey, line: [u8]) -> [u8] {
-  columns = if line.last() == '\r' { line[..line.size - 1] } else { line }
-  if key.column < columns.parts('\t').size { columns.parts('\t')[key.column] } else { [] }
+  columns = bare(line).parts('\t')
+  if key.column < columns.size { columns[key.column] } else { [] }
 }
 
 pub spec fn is_valid(key: SortKey, text: [u8]) -> Bool {

@@ -9,8 +9,9 @@ pub data Rank { key: List<u8>, position: Size }
 
 Rank is Ordered
 
-// One line of the input. If the line starts with its key's code, as it always does by default,
-// `rest` is just what follows, so that a long key isn't kept twice. Otherwise it's the whole line.
+// One line of the input. If the line starts with its key's code, as an unmarked one does by
+// default, `rest` is just what follows, so that a long key isn't kept twice. Otherwise it's the
+// whole line.
 pub data Record { rank: Rank, starts_with_key: Bool, rest: List<u8> }
 
 Record is Ordered

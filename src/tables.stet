@@ -2,7 +2,7 @@
 import ./choices { Choice }
 import ./input { is_numbered }
 import ./keys { SortKey }
-import ./ordering { accepts }
+import ./ordering { accepts, bare }
 import ./records { Record, are_ranked_by, lines_of }
 
 // A file, or standard input. It has a name only if it's one of several.
@@ -90,16 +90,10 @@ fn File.split_header(self, header: Str?) -> (Size, Str) {
   (1, @text.cut('\n').1 else "")
 }
 
-// A byte order mark and a carriage return are no part of a header's names.
-spec fn names_of(line: [u8]) -> [u8] {
-  unmarked = if line.starts_with("\u{feff}") { line[3..] } else { line }
-  if unmarked.last() == '\r' { unmarked[..unmarked.size - 1] } else { unmarked }
-}
-
 // True if the file's first line has the header's names, or if it has no bytes at all.
 spec fn File.fits(self, header: [u8]) -> Bool {
   first = lines_of(@text).first() else return true
-  names_of(first) == names_of(header)
+  bare(first) == bare(header)
 }
 
 spec fn File.header_lines(self, header: Str?) -> Int {
