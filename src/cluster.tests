@@ -309,3 +309,48 @@ test "whatever fails, the sort finishes if the survivors have room" (trial: Tria
     seed: trial.seed,
   })
 }
+
+const usual = Conditions { loss: 5, duplication: 5, max_delay: 5 }
+
+// Sorts on equal nodes that could each hold everything, so that none is short of room.
+fn sort_with_cut_off(node_count: Size, cut_off: Outage, seed: Int) -> Outcome {
+  setup = setup_of(List.filled(node_count, Size(60 * node_count)), usual)
+  outages = Schedule { cut_offs: [cut_off] }
+  checked_sort(lines_of(:ascending, 50 * node_count), 1, Setup { ..setup, outages, seed })
+}
+
+fn expect_no_harm_to_others(node_count: Size, cut_off: Outage, seed: Int) {
+  outcome = sort_with_cut_off(node_count, cut_off, seed)
+  for id in 0..node_count {
+    if id == cut_off.node { continue }
+
+    // An equal share is 50 records.
+    expect outcome.held_by(id) >= 40
+
+    // Once they have settled on a first plan, two or more healthy nodes give up nothing.
+    if node_count > 2 and cut_off.from >= 30 {
+      expect outcome.totals.nodes[id].peak <= outcome.held_by(id) + 1
+    }
+  }
+}
+
+type NodeCount = Size where 2 <= it <= 6
+
+test "a node that's cut off never costs the others their shares" (
+  node_count: NodeCount,
+  node: u8,
+  from: Tick,
+  length: Tick,
+  seed: Int,
+) {
+  cut_off = Outage { node: node % node_count, from, until: from + length + 1 }
+  expect_no_harm_to_others(node_count, cut_off, seed)
+}
+
+// A silence of 40 ticks is taken for a crash.
+test "a node that's back just as it's given up on costs the others nothing" {
+  (node, from) = (each(0, 1, 3), each(0, 6, 30))
+  for until in from + 35..from + 55 {
+    expect_no_harm_to_others(4, Outage { node, from, until }, until)
+  }
+}
