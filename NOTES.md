@@ -90,7 +90,13 @@
   node takes about 40 s with two nodes, and prints nothing meanwhile.
 - An outage that's set for after the sort has finished never happens.
 - A node is presumed to have crashed after a silence of eight times `--delay`. Each time that turns
-  out to be wrong, or the node comes back, the wait for that node doubles.
+  out to be wrong, or the node comes back, the wait for that node doubles. The leader makes no plan
+  without it while another node has heard from it within half of that wait.
+- A node that comes back from being cut off takes up the plan that the others share, and drops what
+  it gathered alone. They keep what they have, so it may end with no records.
+- If nodes that were all running lose touch so that each is alone, as two do when either is cut off,
+  none can tell which was cut off. When they meet, the whole input is divided among them again. A node
+  that was alone because the others were down keeps what it has.
 - A node may own several pieces, or none. Pieces with no records aren't listed.
 - A receiver that overflows keeps a lower part of its interval that fits, and the rest is divided among
   the others.

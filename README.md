@@ -46,7 +46,8 @@ src/nodes.stet has the rules that each node follows, and src/cluster.stet drives
    Records are ordered by code and then by position, so a dividing point can fall among equal keys.
 2. Each node samples its share of the input, and keeps telling the others its status. The
    lowest-numbered node that seems alive leads, and announces a plan that divides the order in
-   proportion to the nodes' room. Every node follows the highest plan that it has seen.
+   proportion to the nodes' room. Every node follows the highest plan that it has seen, and one that
+   several nodes share is above any that a node made alone.
 3. A status lists the batches that a node still lacks. The others read the input a run at a time,
    sort the run, and send the batches that are asked for.
 4. A batch says "these are all the records of this run in this interval", which stays true whatever
@@ -108,6 +109,8 @@ One that failed would be a panic, with no pieces. That none ever fails is only t
 - That a long wait costs little, however many runs the input has.
 - That the nodes' shares of the records follow their capacity, even in a flood. That takes a fair
   sample, a good estimate of spare room, and a leader that plans by them.
+- That a node that's cut off doesn't cost the others their shares, or what two or more of them have
+  gathered. A network that loses many heartbeats in a row can still get a healthy node taken for crashed.
 - That the printed peak matches a count made from outside the nodes, and that it's no less than the
   output that's credited to the node.
 - The choice of leader, the network's losses and delays, crashes and cut-offs, the other totals, the

@@ -66,6 +66,7 @@ type Duty { run: Size, due_at: Size = 0 }
 pub type Node {
   pub readonly id: NodeId,
   config: Config,
+  started_at: Size,
   pub readonly storage: Storage,
   peers: Peers,
   sample: List<Rank>,
@@ -137,7 +138,15 @@ pub fn Node.new(
   everyone = List.filled_by(config.job.node_count, node => Size(node))
   sample = source.sample(runs_of(id, everyone, config.job, source), config.sample_size, edit rng)
   peers = Peers(config.job.node_count, config.patience(), now)
-  Node { id, config, storage: Storage(capacity, source.run_size), peers, sample, rng }
+  Node {
+    id,
+    config,
+    started_at: now,
+    storage: Storage(capacity, source.run_size),
+    peers,
+    sample,
+    rng,
+  }
 }
 
 fn runs_of(id: NodeId, readers: [NodeId], job: Job, source: Input) -> List<Size> {
@@ -234,7 +243,9 @@ fn Node.send_status(edit self, now: Size, edit outbox: Outbox) {
 
   status = Frozen.of(Status {
     node: @id,
+    started_at: @started_at,
     sent_at: now,
+    hears: @peers.heard_lately(now),
     version: @version(),
     room: @storage.room,
     holdings: @storage.holdings.map(holding => Progress.of(holding)),

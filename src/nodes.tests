@@ -26,7 +26,7 @@ fn Node.deliver(edit self, now: Size, message: Message) -> Outbox {
 
 // A plan that gives node 1 a single interval.
 fn plan_of(number: Size, interval: Interval) -> Message {
-  version = Version { number, author: 0, made_at: 0 }
+  version = Version { is_shared: true, number, author: 0, made_at: 0 }
   pieces: List<Piece> = [Piece { interval, owner: 1 }]
   :plan(Frozen.of(Plan { version, pieces, readers: [0, 1], sample: Sample([], 8) }))
 }
@@ -59,6 +59,15 @@ test "a plan that arrives after a newer one is ignored" {
   var node = node_of(1)
   _ = node.deliver(1, plan_of(2, span("c", "")))
   _ = node.deliver(2, plan_of(1, everything))
+  expect node.storage.holdings == [Holding(span("c", ""), 2)]
+}
+
+test "a shared plan wins over one that a node made alone, even if that is later" {
+  var node = node_of(1)
+  events = node.tick(18).events
+  [:announced(alone)] = events else panic("a node that hears nobody makes a plan")
+  _ = node.deliver(19, plan_of(1, span("c", "")))
+  _ = node.deliver(20, :plan(alone))
   expect node.storage.holdings == [Holding(span("c", ""), 2)]
 }
 

@@ -51,6 +51,17 @@ pub fn Peers.has_heard_all_living(self, now: Size) -> Bool {
   @all.all(peer => peer.status is not none or not peer.seems_alive(now))
 }
 
+// Returns the nodes that this one isn't yet halfway to giving up on. So a node that has really
+// crashed is off every such list by the time that the leader gives up on it.
+pub fn Peers.heard_lately(self, now: Size) -> List<NodeId> {
+  var heard = List<NodeId>()
+  for node, peer in @all {
+    if now - peer.heard_at <= peer.patience / 2 { heard.push(node) }
+  }
+
+  heard
+}
+
 // Returns the latest status of each node that seems to be alive, in the order of their numbers.
 pub fn Peers.living(self, now: Size) -> List<Frozen<Status>> {
   claim every later, status in result {

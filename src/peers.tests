@@ -1,5 +1,14 @@
 fn status(node: NodeId, sent_at: Size) -> Frozen<Status> {
-  Frozen.of(Status { node, sent_at, version: plans.no_version, room: 0, holdings: [], sample: [] })
+  Frozen.of(Status {
+    node,
+    started_at: 0,
+    sent_at,
+    hears: [],
+    version: plans.no_version,
+    room: 0,
+    holdings: [],
+    sample: [],
+  })
 }
 
 test "a silent node leads until patience runs out" {
@@ -8,6 +17,13 @@ test "a silent node leads until patience runs out" {
   expect peers.leader(10) == 0 and not peers.has_heard_all_living(10)
   expect peers.leader(11) == 1 and peers.has_heard_all_living(11)
   expect peers.living(18).size == 2 and peers.living(19).is_empty()
+}
+
+test "a node counts as heard lately for half of the patience, from the start too" {
+  var peers = Peers(3, 10, 0)
+  peers.hear(status(1, 2), 3)
+  expect peers.heard_lately(5) == [0, 1, 2] and peers.heard_lately(6) == [1]
+  expect peers.heard_lately(9).is_empty()
 }
 
 test "a false alarm doubles the patience" {

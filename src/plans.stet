@@ -6,13 +6,14 @@ import ./input { Input }
 import ./intervals { Interval, are_apart, are_in_order }
 import ./records { Rank }
 
-// Every node follows the highest version that it has seen. Two leaders may pick the same number,
-// and so may one leader before and after a crash, so the other fields tell their plans apart.
-pub data Version { number: Size, author: NodeId, made_at: Size }
+// A node follows any plan with a higher version than its own. A plan that several nodes share is
+// above any that a node made alone, since that node may have been cut off. Two leaders may pick the
+// same number, and so may one leader before and after a crash, so the last fields tell those apart.
+pub data Version { is_shared: Bool, number: Size, author: NodeId, made_at: Size }
 
 Version is Ordered
 
-pub const no_version = Version { number: 0, author: 0, made_at: 0 }
+pub const no_version = Version { is_shared: false, number: 0, author: 0, made_at: 0 }
 
 pub data Plan {
   version: Version,
@@ -33,7 +34,9 @@ pub data Progress {
 // What a node tells the others about itself at each heartbeat.
 pub data Status {
   node: NodeId,
+  started_at: Size,
   sent_at: Size,
+  hears: List<NodeId>,  // The nodes that it has heard from lately.
   version: Version,
   room: Size,
   holdings: List<Progress>,
@@ -163,13 +166,23 @@ fn fill_gaps(held: [Piece], sample: Sample, take spare: List<Size>) -> List<Piec
   added
 }
 
+// True if the plan's author made it alone while another of these nodes was running, so that it only
+// got everything because the two were out of touch.
+fn was_made_apart(version: Version, statuses: [Status]) -> Bool {
+  not version.is_shared
+    and statuses.any(
+      status => status.node != version.author and status.started_at <= version.made_at
+    )
+}
+
 // Decides what to do about `current`, given the latest status of each node that seems to be alive.
 //
 // The first plan, an overflow and a crash are all the same case: some interval is held by no living
 // node, and it's divided among those that have room.
 pub fn review(job: Job, current: Plan?, statuses: [Status], leader: NodeId, now: Size) -> Decision {
   claim if result is :announce(plan) {
-    plan.version > (current?.version else no_version)
+    plan.version.number > (current?.version.number else 0)
+      and (plan.version > (current?.version else no_version) or plan.readers.size <= 1)
       and plan.version.author == leader
       and plan.version.made_at == now
   }
@@ -220,16 +233,29 @@ pub fn review(job: Job, current: Plan?, statuses: [Status], leader: NodeId, now:
     return :finish(held)
   }
 
+  // If another node still hears one that the leader doesn't, the fault may be at the leader's end.
+  readers = statuses.map(status => status.node)
+  present = Set.of(readers)
+  if statuses.any(status => status.hears.any(node => not present.has(node))) { return :wait }
+
   sample = current?.sample else Sample(statuses.flat_map(status => status.sample), job.record_count)
   var spare = List.filled(job.node_count, Size(0))
-  for status in statuses { spare[status.node] = status.spare_room(sample) }
-  added = fill_gaps(held, sample, spare)
+  starts_over = was_made_apart(version, statuses)
+  for status in statuses {
+    spare[status.node] = if starts_over { status.room } else { status.spare_room(sample) }
+  }
 
-  readers = statuses.map(status => status.node)
+  kept = if starts_over { [] } else { held[..] }
+  added = fill_gaps(kept, sample, spare)
   if added.is_empty() and current?.readers == readers { return :wait }
   :announce(Plan {
-    version: Version { number: version.number + 1, author: leader, made_at: now },
-    pieces: in_order(held + added),
+    version: Version {
+      is_shared: readers.size > 1,
+      number: version.number + 1,
+      author: leader,
+      made_at: now,
+    },
+    pieces: in_order(kept + added),
     readers,
     sample,
   })

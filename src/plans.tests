@@ -1,7 +1,7 @@
 import ./fixtures { rank, span }
 
 const job = Job { node_count: 3, record_count: 60 }
-const first = Version { number: 1, author: 0, made_at: 5 }
+const first = Version { is_shared: true, number: 1, author: 0, made_at: 5 }
 
 fn ranks(keys: Str) -> List<Rank> { keys.char_list().map(key => rank("{key}")) }
 
@@ -11,7 +11,7 @@ fn first_plan() -> Plan {
 }
 
 fn status(node: NodeId, room: Size, holdings: [Progress]) -> Status {
-  Status { node, sent_at: 9, version: first, room, holdings, sample: [] }
+  Status { node, started_at: 0, sent_at: 9, hears: [], version: first, room, holdings, sample: [] }
 }
 
 fn half_done(start: Str, end: Str, count: Size, has_overflowed: Bool = false) -> Progress {
@@ -54,6 +54,22 @@ test "a crashed node's interval is divided among the others, once they agree on 
   survivors = [status(0, 40, [half_done("", "c", 10)]), status(2, 20, [half_done("f", "", 5)])]
   expect revised(survivors) == "plan 2 read by [0, 2]: <0>c c<0>e e<2>f f<2>"
   expect revised([survivors[0], Status { ..survivors[1], version: no_version }]) == "wait"
+}
+
+test "a node isn't left out while another still hears it" {
+  leader = status(0, 40, [half_done("", "c", 10)])
+  other = status(2, 20, [half_done("f", "", 5)])
+  expect revised([leader, Status { ..other, hears: [0, 1, 2] }]) == "wait"
+  expect revised([leader, Status { ..other, hears: [0, 2] }]).starts_with("plan 2 read by [0, 2]")
+}
+
+test "what a node took alone is divided again, unless the others were down at the time" {
+  version = Version { ..first, is_shared: false }
+  plan = Plan { ..first_plan(), version, readers: [0] }
+  alone = Status { ..status(0, 60, [half_done("", "", 30)]), version }
+  (started_at, pieces) = each((5, "<0>d d<1>"), (6, "<0>"))
+  other = Status { ..status(1, 60, []), version, started_at }
+  expect outline(review(job, plan, [alone, other], 0, 10)) == "plan 2 read by [0, 1]: {pieces}"
 }
 
 test "what an overflowing node gave up goes to the others" {
