@@ -1,3 +1,4 @@
+import sim
 import ./outages { Outage }
 import ./report
 import ./tables { Layout }
@@ -353,4 +354,33 @@ test "a node that's back just as it's given up on costs the others nothing" {
   for until in from + 35..from + 55 {
     expect_no_harm_to_others(4, Outage { node, from, until }, until)
   }
+}
+
+fn bytes_to_sort(lines: [Text], setup: Setup) -> Int {
+  source = Input(records.parse(lines.join("\n")), 1)
+  sim.bytes_allocated(() => { _ = sort(source, setup) })
+}
+
+type ManyNodes = Size where 3 <= it <= 24
+
+// Padding doesn't change the order, so both sorts send just the same messages.
+test "a key is copied only a few times, however many nodes and messages there are" (
+  node_count: ManyNodes,
+  shape: Shape,
+  is_padded_in_front: Bool,
+  sample_size: Small,
+  crash_at: Tick?,
+) {
+  crashes = if crash_at is some(from) { [Outage { node: 0, from, until: none }][..] } else { [] }
+  setup = Setup {
+    ..crashing(List.filled(node_count, Size(60)), crashes),
+    conditions: perfect,
+    sample_size: sample_size + 1,
+  }
+
+  padding = "x".repeat(1000)
+  short = lines_of(shape, 48).map(line => copy line[..4])
+  long = short.map(key => if is_padded_in_front { padding + key } else { key + padding })
+  extra = bytes_to_sort(long, setup) - bytes_to_sort(short, setup)
+  expect extra / (long.size * padding.size) <= 12
 }

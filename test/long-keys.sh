@@ -21,3 +21,6 @@ check() {
 }
 
 check front 40
+
+# These differ only at their ends, so each comparison has to read them whole.
+check back 120
