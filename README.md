@@ -59,7 +59,8 @@ The simulation runs in one process. A million records take about 1 s and 300 MB 
 100, and 15 s on 300, since the messages grow with the square of the number of nodes. A nearly full
 cluster needs smaller batches and more plans: 100 nodes take 30 s with 0.5% of their capacity to
 spare, and 3 minutes with 0.1%. By two keys, a million records take about 1.5 s and 400 MB on 4 nodes.
-A thousand files take about as long as one with the same records.
+A thousand files take about as long as one with the same records. On 100 nodes, 10,000 keys of 50 KB
+take about 2 s and 2 GB, or 15 s if they differ only at their ends.
 
 ## What's proved, and what isn't
 **Proved,** for every input, seed and schedule of outages. The proofs start once the files and options
@@ -107,6 +108,7 @@ One that failed would be a panic, with no pieces. That none ever fails is only t
 - That a sort ends at all. The tests have it finish whenever the survivors have room, even with none
   to spare, and be refused with one record more.
 - That a long wait costs little, however many runs the input has.
+- That a key is copied only a few times, however many nodes there are.
 - That the nodes' shares of the records follow their capacity, even in a flood. That takes a fair
   sample, a good estimate of spare room, and a leader that plans by them.
 - That a node that's cut off doesn't cost the others their shares, or what two or more of them have

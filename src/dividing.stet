@@ -1,6 +1,6 @@
 // Choosing dividing points from a sample, in proportion to the room that each node has.
-import ./intervals { Interval, are_in_order }
-import ./records { Rank }
+import ./input
+import ./intervals { Interval, Point, are_in_order }
 
 pub type NodeId = Size
 
@@ -9,12 +9,12 @@ pub data Piece { interval: Interval, owner: NodeId }
 pub spec fn intervals_of(pieces: [Piece]) -> [Interval] { pieces.map(piece => piece.interval) }
 
 // The ranks of some records. They cut the sorted order into stretches of about equal size.
-pub type Sample { ranks: List<Rank>, record_count: Size }
+pub type Sample { ranks: List<Point>, record_count: Size }
   claim every later, rank in @ranks {
     every earlier in 0..later { @ranks[earlier] < rank }
   }
 
-pub spec fn Sample.has(self, rank: Rank) -> Bool { @ranks.has(rank) }
+pub spec fn Sample.has(self, rank: Point) -> Bool { @ranks.has(rank) }
 
 // How many stretches the sampled ranks cut `interval` into, whether or not their keys differ.
 pub spec fn Sample.stretches_in(self, interval: Interval) -> Int {
@@ -25,8 +25,8 @@ pub spec fn Sample.stretches_of(self, owner: Int, pieces: [Piece]) -> Int {
   pieces.sum(piece => if piece.owner == owner { @stretches_in(piece.interval) } else { 0 })
 }
 
-pub fn Sample.new(take ranks: List<Rank>, record_count: Size) -> Sample {
-  claim every rank: Rank { result.has(rank) == ranks.has(rank) }
+pub fn Sample.new(take ranks: List<Point>, record_count: Size) -> Sample {
+  claim every rank: Point { result.has(rank) == ranks.has(rank) }
 
   ranks.sort()
   ranks.dedup()
@@ -34,11 +34,18 @@ pub fn Sample.new(take ranks: List<Rank>, record_count: Size) -> Sample {
 }
 
 // Returns the ranks at which `interval` can be cut without leaving an empty side.
-fn Sample.points_in(self, interval: Interval) -> [Rank] {
+fn Sample.points_in(self, interval: Interval) -> [Point] {
   claim result == @ranks.filter(rank => interval.start < rank and interval.ends_after(rank))
 
-  above = @ranks[@ranks.partition_point(rank => rank <= interval.start)..]
-  above[..above.partition_point(rank => interval.ends_after(rank))]
+  first = @ranks.partition_point(rank => rank <= interval.start)
+  end = first + @ranks[first..].partition_point(rank => interval.ends_after(rank))
+  proof input.stretch_is_filter(
+    @ranks,
+    first,
+    end,
+    rank => interval.start < rank and interval.ends_after(rank),
+  )
+  @ranks[first..end]
 }
 
 // Estimates how many records `interval` has.
@@ -175,7 +182,7 @@ pub fn Sample.divide(self, gap: Interval, room: [Size]) -> List<Piece> {
     if share == 0 { continue }
     start = if used == 0 { gap.start } else { points[used - 1] }
     used += share
-    end: Rank? = if used > points.size { gap.end } else { points[used - 1] }
+    end: Point? = if used > points.size { gap.end } else { points[used - 1] }
     proof stretches_between(self, gap, used - share, used, Interval { start, end })
     pieces.push(Piece { interval: Interval { start, end }, owner })
   }

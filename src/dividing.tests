@@ -4,7 +4,7 @@ import ./intervals { everything }
 fn sample_of(keys: Str) -> Sample { Sample(keys.char_list().map(key => rank("{key}")), 600) }
 
 test "the pieces are in proportion to the room" {
-  expect sample_of("ecadb").divide(everything, [100, 0, 300, 200]) == [
+  expect sample_of("ecadb").divide(everything(), [100, 0, 300, 200]) == [
     Piece { interval: span("", "a"), owner: 0 },
     Piece { interval: span("a", "d"), owner: 2 },
     Piece { interval: span("d", ""), owner: 3 },
@@ -18,18 +18,19 @@ test "a gap with no sampled record goes whole to the node with the most room" {
 
 test "a flood of one key is divided by position" {
   flood = Sample([rank("k", 25), rank("k", 50), rank("k", 75)], 100)
-  expect flood.divide(everything, [1, 3]).map(piece => piece.interval.end) == [rank("k", 25), none]
+  expect flood.divide(everything(), [1, 3]).map(piece => piece.interval.end)
+    == [rank("k", 25), none]
 }
 
 test "an estimate goes by the sampled records in an interval" {
-  expect sample_of("abcde").estimate(everything) == 600
+  expect sample_of("abcde").estimate(everything()) == 600
   expect sample_of("abcde").estimate(span("a", "c")) == 200
   expect sample_of("").estimate(span("a", "c")) == 600
 }
 
 test "no piece is empty, or goes to a node with no room" (positions: List<u8>, room: List<Size>) {
   rooms = room + [1]
-  pieces = Sample(positions.map(position => rank("", position)), 999).divide(everything, rooms)
+  pieces = Sample(positions.map(position => rank("", position)), 999).divide(everything(), rooms)
   expect pieces.all(piece => not piece.interval.is_empty() and rooms[piece.owner] > 0)
 }
 

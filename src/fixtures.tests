@@ -1,5 +1,5 @@
 // Short ways to write the values that many tests need.
-import ./intervals { Interval }
+import ./intervals { Interval, Point }
 import ./records { Rank, Record }
 
 // Makes a record of each character, with that character as its key.
@@ -13,7 +13,7 @@ pub fn keys_of(found: [Record]) -> Text {
   found.map(record => record.rank.key.utf8_lossy()).join("")
 }
 
-pub fn rank(key: Str, position: Size = 0) -> Rank { Rank { key: key.bytes, position } }
+pub fn rank(key: Str, position: Size = 0) -> Point { Frozen.of(Rank { key: key.bytes, position }) }
 
 // The interval of the keys from `start` up to `end`, or with no end if that's "".
 pub fn span(start: Str, end: Str) -> Interval {

@@ -117,7 +117,7 @@ pub fn Holding.absorb(edit self, batch: Batch, room: Size) -> Bool {
   if overflows {
     end = copy @records[count_to_keep(room, @missing_count, @missing.size)].rank
     @records.truncate(@records.partition_point(record => record.rank < end))
-    @interval.end = end
+    @interval.end = Frozen.of(end)
     @has_overflowed = true
   }
 

@@ -1,12 +1,12 @@
 import ./fixtures { keys_of, rank, records_of, span }
 import ./intervals { everything }
 
-fn batch_of(keys: Str, run: Size, interval: Interval = everything) -> Batch {
+fn batch_of(keys: Str, run: Size, interval: Interval = everything()) -> Batch {
   Input(records_of(keys), 4).read_run(run).batch_for(interval)
 }
 
 test "a holding is complete and sorted once every run has arrived, in any order" {
-  var holding = Holding(everything, 2)
+  var holding = Holding(everything(), 2)
   expect not holding.absorb(batch_of("hfdbgeca", 1), 8) and not holding.is_complete()
   expect not holding.wants(batch_of("hfdbgeca", 1))
   expect not holding.absorb(batch_of("hfdbgeca", 0), 8) and holding.is_complete()
@@ -21,13 +21,13 @@ test "a batch for a wider interval is trimmed, and one for a part is refused" {
 }
 
 test "an overflow on the last batch keeps all that fits" {
-  var holding = Holding(everything, 1)
+  var holding = Holding(everything(), 1)
   expect holding.absorb(batch_of("dcba", 0), 3)
   expect keys_of(holding.records) == "abc" and holding.interval == span("", "d")
 }
 
 test "an early overflow leaves room for the runs to come" {
-  var holding = Holding(everything, 3)
+  var holding = Holding(everything(), 3)
   expect not holding.absorb(batch_of("hfdbgecazaya", 0), 6)
   expect holding.absorb(batch_of("hfdbgecazaya", 1), 6)
   expect keys_of(holding.records) == "abc" and holding.interval.end == rank("d", 2)
@@ -36,14 +36,14 @@ test "an early overflow leaves room for the runs to come" {
 }
 
 test "an overflow divides a flood of one key by position" {
-  var holding = Holding(everything, 1)
+  var holding = Holding(everything(), 1)
   expect holding.absorb(batch_of("kkkk", 0), 2)
   expect holding.records.map(record => record.rank.position) == [0, 1]
   expect holding.interval.end == rank("k", 2)
 }
 
 test "with no room, it keeps only the stretch before its first record" {
-  var holding = Holding(everything, 1)
+  var holding = Holding(everything(), 1)
   expect holding.absorb(batch_of("b", 0), 0)
   expect holding.records.is_empty() and holding.interval == span("", "b")
 }

@@ -1,7 +1,7 @@
 // The shared store that holds the input. Nodes read it a run at a time, and cut runs into batches.
 import random
-import ./intervals { Interval }
-import ./records { Rank, Record }
+import ./intervals { Interval, Point }
+import ./records { Record }
 
 pub type RunSize = Int where it >= 1
 
@@ -76,7 +76,6 @@ pub fn Input.read_run(self, number: Size) -> Run {
 }
 
 pub fn Run.batch_for(self, interval: Interval) -> Batch {
-  require not interval.is_empty()
   claim result.run == @number and result.interval == interval
   claim result.records == @records.filter(record => interval.has(record.rank))
   claim result.records.is_sorted()
@@ -84,16 +83,16 @@ pub fn Run.batch_for(self, interval: Interval) -> Batch {
     if @is_true_to(source) { result.is_true_to(source) }
   }
 
-  first = @records.partition_point(record => record.rank < interval.start)
-  end = @records.partition_point(record => interval.ends_after(record.rank))
-  prove every i in 0..@records.size { (i < first) == (@records[i].rank < interval.start) }
-  prove every i in 0..@records.size { (i < end) == interval.ends_after(@records[i].rank) }
+  first = @records.partition_point(record => record.rank.is_below(interval.start))
+  end = first + @records[first..].partition_point(record => interval.ends_after(record.rank))
+  prove every i in 0..@records.size { (i < first) == (@records[i].rank < interval.start.value) }
+  prove every i in 0..@records.size { (first <= i < end) == interval.has(@records[i].rank) }
   proof stretch_is_filter(@records, first, end, record => interval.has(record.rank))
   Batch { run: @number, interval, records: @records[first..end] }
 }
 
 // If the items that pass a test are all together, filtering is slicing.
-proof fn stretch_is_filter<T: Exact>(list: [T], first: Int, end: Int, passes: fn(T) -> Bool) {
+pub proof fn stretch_is_filter<T: Exact>(list: [T], first: Int, end: Int, passes: fn(T) -> Bool) {
   require 0 <= first <= end <= list.size
   require every i in 0..list.size { passes(list[i]) == (first <= i < end) }
   claim identical(list.filter(passes), list[first..end])
@@ -106,16 +105,16 @@ proof fn stretch_is_filter<T: Exact>(list: [T], first: Int, end: Int, passes: fn
 
 // Returns the ranks of `wanted` different records from `runs`, or of them all if there are fewer.
 // It draws one from each of that many equal stretches, so that no part of the input is passed over.
-pub fn Input.sample(self, runs: [Size], wanted: Size, edit rng: random.Rng) -> List<Rank> {
+pub fn Input.sample(self, runs: [Size], wanted: Size, edit rng: random.Rng) -> List<Point> {
   require runs.is_sorted()
   claim result.size <= wanted
 
   available = runs.sum(run => @stored_run(run).size)
   count = min(wanted, available)
-  var sample = List<Rank>()
+  var sample = List<Point>()
   for stretch in 0..count {
     index = rng.between(stretch * available / count, (stretch + 1) * available / count - 1)
-    sample.push(@stored_run(runs[index / @run_size])[index % @run_size].rank)
+    sample.push(Frozen.of(@stored_run(runs[index / @run_size])[index % @run_size].rank))
   }
 
   sample

@@ -1,18 +1,23 @@
 // Stretches of the sorted order, which are what the nodes divide among themselves.
 import ./records { Rank }
 
+// A dividing point. Every plan, status and batch that has one shares it, since a key can be long.
+pub type Point = Frozen<Rank>
+
 // The ranks from `start` up to but not including `end`. With no end, it has all the higher ranks.
-pub data Interval { start: Rank, end: Rank? }
+pub data Interval { start: Point, end: Point? }
 
-pub const everything = Interval { start: Rank { key: [], position: 0 }, end: none }
-
-claim every rank: Rank { everything.has(rank) }
-
-pub fn Interval.ends_after(self, rank: Rank) -> Bool {
-  if @end is some(end) { rank < end } else { true }
+pub fn everything() -> Interval {
+  Interval { start: Frozen.of(Rank { key: [], position: 0 }), end: none }
 }
 
-pub fn Interval.has(self, rank: Rank) -> Bool { @start <= rank and @ends_after(rank) }
+claim every rank: Rank { everything().has(rank) }
+
+pub fn Interval.ends_after(self, rank: Rank) -> Bool {
+  if @end is some(end) { rank.is_below(end) } else { true }
+}
+
+pub fn Interval.has(self, rank: Rank) -> Bool { not rank.is_below(@start) and @ends_after(rank) }
 
 pub fn Interval.is_empty(self) -> Bool { not @ends_after(@start) }
 
@@ -50,6 +55,8 @@ pub fn Interval.covers(self, other: Interval) -> Bool {
     }
   }
 
+  // This is the usual case, and `==` sees that two points are shared without reading them.
+  if self == other { return true }
   if other.start < @start { return false }
   end = @end else return true
   other.end is some(other_end) and other_end <= end
@@ -67,9 +74,9 @@ pub fn gaps_between(taken: [Interval]) -> List<Interval> {
     taken.any(other => other.has(rank)) or result.any(gap => gap.has(rank))
   }
 
-  var gaps = List<Interval>(), start = everything.start
+  var gaps = List<Interval>(), start = everything().start
   for done, interval in taken {
-    invariant start == if done == 0 { everything.start } else { taken[done - 1].end }
+    invariant start == if done == 0 { everything().start } else { taken[done - 1].end }
     invariant if are_in_order(taken) {
       are_in_order(gaps) and every gap in gaps {
         gap.end is some(end) and end <= start and every other in taken { gap.is_apart_from(other) }
@@ -77,7 +84,7 @@ pub fn gaps_between(taken: [Interval]) -> List<Interval> {
     }
 
     invariant every rank: Rank {
-      start <= rank or taken.any(other => other.has(rank)) or gaps.any(gap => gap.has(rank))
+      start.value <= rank or taken.any(other => other.has(rank)) or gaps.any(gap => gap.has(rank))
     }
 
     if start < interval.start { gaps.push(Interval { start, end: interval.start }) }

@@ -18,7 +18,7 @@ test "an interval covers itself and its parts" {
 }
 
 test "finds the gaps before, between and after intervals" {
-  expect gaps_between([]) == [everything]
+  expect gaps_between([]) == [everything()]
   expect gaps_between([span("", "c"), span("c", "")]).is_empty()
   expect gaps_between([span("b", "c"), span("c", "d"), span("f", "g")])
     == [span("", "b"), span("d", "f"), span("g", "")]

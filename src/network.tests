@@ -6,7 +6,7 @@ import ./intervals
 fn send_many(conditions: Conditions, to: NodeId) -> (List<Fate>, List<List<Size>>) {
   var network = Network(conditions, random.new(1)), fates = List<Fate>()
   for run in 0..1000 {
-    message = Message.batch(Batch { run, interval: intervals.everything, records: [] })
+    message = Message.batch(Batch { run, interval: intervals.everything(), records: [] })
     fates.push(network.send(7, Envelope { from: 0, to, message }))
   }
 

@@ -6,10 +6,10 @@ import ./dividing { NodeId, Piece, intervals_of }
 import ./history { History }
 import ./holdings
 import ./input { Batch, Input, RunSize }
-import ./intervals { Interval, are_apart, are_in_order }
+import ./intervals { Interval, Point, are_apart, are_in_order }
 import ./peers { Peers }
 import ./plans { Job, Plan, Progress, Status, Version }
-import ./records { Rank, Record }
+import ./records { Record }
 import ./storage { Receipt, Storage }
 
 pub type Message = status(Frozen<Status>) | plan(Frozen<Plan>) | batch(Batch)
@@ -69,7 +69,7 @@ pub type Node {
   started_at: Size,
   pub readonly storage: Storage,
   peers: Peers,
-  sample: List<Rank>,
+  sample: List<Point>,
   pub readonly plan: Frozen<Plan>? = none,
   duties: List<Duty> = [],
   next_duty: Size = 0,

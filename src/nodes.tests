@@ -51,14 +51,14 @@ test "the leader announces a plan once it has every sample" {
 test "a node keeps its sample only until it has a plan" {
   var node = node_of(1)
   expect node.status_at(0) is :status(before) and before.sample.size == 4
-  _ = node.deliver(1, plan_of(1, everything))
+  _ = node.deliver(1, plan_of(1, everything()))
   expect node.status_at(2) is :status(after) and after.sample.is_empty()
 }
 
 test "a plan that arrives after a newer one is ignored" {
   var node = node_of(1)
   _ = node.deliver(1, plan_of(2, span("c", "")))
-  _ = node.deliver(2, plan_of(1, everything))
+  _ = node.deliver(2, plan_of(1, everything()))
   expect node.storage.holdings == [Holding(span("c", ""), 2)]
 }
 
@@ -73,8 +73,8 @@ test "a shared plan wins over one that a node made alone, even if that is later"
 
 test "a leader that has lost its plan is sent it" {
   var leader = node_of(0), other = node_of(1)
-  _ = other.deliver(1, plan_of(3, everything))
-  expect other.deliver(2, leader.status_at(0)).messages == [(0, plan_of(3, everything))]
+  _ = other.deliver(1, plan_of(3, everything()))
+  expect other.deliver(2, leader.status_at(0)).messages == [(0, plan_of(3, everything()))]
 }
 
 test "a batch is sent again after a round trip, until its owner stops asking" {

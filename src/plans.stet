@@ -3,8 +3,7 @@ import ./coverage { contents_of, count_in }
 import ./dividing { NodeId, Piece, Sample, intervals_of }
 import ./holdings { Holding }
 import ./input { Input }
-import ./intervals { Interval, are_apart, are_in_order }
-import ./records { Rank }
+import ./intervals { Interval, Point, are_apart, are_in_order }
 
 // A node follows any plan with a higher version than its own. A plan that several nodes share is
 // above any that a node made alone, since that node may have been cut off. Two leaders may pick the
@@ -40,7 +39,7 @@ pub data Status {
   version: Version,
   room: Size,
   holdings: List<Progress>,
-  sample: List<Rank>,  // This is left empty once the node has a plan.
+  sample: List<Point>,  // This is left empty once the node has a plan.
 }
 
 // What the leader makes of the nodes' statuses.

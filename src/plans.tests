@@ -3,7 +3,7 @@ import ./fixtures { rank, span }
 const job = Job { node_count: 3, record_count: 60 }
 const first = Version { is_shared: true, number: 1, author: 0, made_at: 5 }
 
-fn ranks(keys: Str) -> List<Rank> { keys.char_list().map(key => rank("{key}")) }
+fn ranks(keys: Str) -> List<Point> { keys.char_list().map(key => rank("{key}")) }
 
 // By its sample, there are ten records before b, ten from b to c, and so on.
 fn first_plan() -> Plan {

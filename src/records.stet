@@ -9,6 +9,13 @@ pub data Rank { key: List<u8>, position: Size }
 
 Rank is Ordered
 
+// This is `<`, except that it reads the two keys just once, and they can be long.
+pub fn Rank.is_below(self, other: Rank) -> Bool {
+  claim result == (self < other)
+
+  if @position < other.position { not other.key.less(@key) } else { @key.less(other.key) }
+}
+
 // One line of the input. If the line starts with its key's code, as an unmarked one does by
 // default, `rest` is just what follows, so that a long key isn't kept twice. Otherwise it's the
 // whole line.

@@ -3,7 +3,7 @@ import io
 import printf
 import unicode
 import ./cluster { Milestone, Outcome, SortedPiece }
-import ./intervals
+import ./intervals { Point }
 import ./plans { Plan }
 import ./records { Rank, Record }
 import ./storage { Receipt }
@@ -60,7 +60,7 @@ fn heading(number: Size, piece: SortedPiece, layout: Layout) -> Text {
 
 // Lists the owners in order, with the dividing points between them.
 fn outline(plan: Plan, describe_point: fn(Rank) -> Text) -> Text {
-  var parts = List<Text>(), reached: Rank? = intervals.everything.start
+  var parts = List<Text>(), reached: Point? = intervals.everything().start
   for piece in plan.pieces {
     if reached != piece.interval.start { parts += ["nobody", describe_point(piece.interval.start)] }
     parts.push("node {piece.owner}")

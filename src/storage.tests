@@ -22,7 +22,7 @@ test "says what became of each batch" {
   expect storage.deliver(0, span("a", "d")) == :outdated
   expect storage.deliver(0, span("c", "f")) == :stored
   expect storage.deliver(0, span("c", "f")) == :repeated
-  expect storage.deliver(1, everything) == :trimmed
+  expect storage.deliver(1, everything()) == :trimmed
   expect storage.contents() == ["cde"]
 }
 
@@ -35,14 +35,14 @@ test "the holdings share the room" {
 
 test "a holding that has to give up its whole interval is dropped" {
   var storage = owning([Interval { start: rank("b", 3), end: none }], 0)
-  expect storage.deliver(0, everything) == :overflowed and storage.holdings.is_empty()
+  expect storage.deliver(0, everything()) == :overflowed and storage.holdings.is_empty()
 }
 
 test "the peak counts the run or the batch in hand" {
-  var storage = owning([everything], 8)
+  var storage = owning([everything()], 8)
   _ = storage.read_run(source(), 0)
   expect storage.peak == 4
-  for run in [0, 1, 1] { _ = storage.deliver(run, everything) }
+  for run in [0, 1, 1] { _ = storage.deliver(run, everything()) }
   expect storage.kept() == 8 and storage.peak == 12
 }
 
