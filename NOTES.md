@@ -1,8 +1,9 @@
 # Notes
 
 ## Open questions
-- **Should a lone file that isn't UTF-8 be named?** It isn't, since the output with one file stays as
-  it was: "the input isn't UTF-8".
+- **With just two nodes, should the one that wasn't cut off keep what it has gathered?** Neither can
+  tell which of them it was, so they divide the input again when they meet. Each ends with its share,
+  but the healthy one may have to gather it a second time.
 
 ## Rules that must always hold
 1. Whatever the keys, nodes and faults, the pieces contain every input record exactly once, with its
@@ -32,8 +33,8 @@
 - With two or more files, even empty ones, every `line N` in a heading, the timeline or a message is
   `NAME line N`. N counts from 1 in that file. NAME is as given, except that control characters,
   direction marks, bytes that aren't UTF-8 and the brace of a leading `{"` are escaped, as in `\x09`.
-- The first file that can't be read or isn't UTF-8 is refused by name, ahead of a bad number in any
-  file, and of a key that doesn't fit the header.
+- The first file that can't be read or isn't UTF-8 is refused by name, even if it's the only one.
+  That's ahead of a bad number in any file, and of a key that doesn't fit the header.
 - The input has to be UTF-8. A blank line is a record, and a byte order mark or a carriage return
   is printed with its line.
 - Tabs separate columns, and quotes mean nothing special. A column that a line doesn't reach is empty.

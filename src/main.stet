@@ -36,18 +36,21 @@ fn refuse_header(bad: OtherHeader) -> u8 {
   io.report(2, "unevensort: {place}: doesn't match the header at {expected}")
 }
 
-type NotUtf8 { name: Text? }
+type NotUtf8 { name: Text }
 
-fn read_file(path: Path?, take name: Text?) -> File {
-  text = io.reader_or_stdin(path).read_all().into_text() else fail NotUtf8 { name }
-  File { name, text }
+fn read_text(path: Path?, name: Str) -> Text {
+  io.reader_or_stdin(path).read_all().into_text() else fail NotUtf8 { name }
 }
 
 fn read_input(given: [cli.File]) -> List<File> {
-  if given.size < 2 { return [read_file(given.first()?.path(), none)] }
+  if given.is_empty() { return [File { text: read_text(none, "the input") }] }
 
-  // A name is escaped, so that it can't break a line or send controls to the terminal.
-  given.map(file => read_file(file.path(), system.unquoted_line(file.text()).unquoted()))
+  given.map(file => {
+    // A name is escaped, so that it can't break a line or send controls to the terminal.
+    name = system.unquoted_line(file.text()).unquoted()
+    text = read_text(file.path(), name)
+    File { name: if given.size > 1 { name } else { none }, text }
+  })
 }
 
 fn main() -> u8 {
@@ -72,8 +75,7 @@ fn main() -> u8 {
   files = read_input(chosen.files) catch e {
     return match e {
       io.Error(reason) => io.report(2, "unevensort: {reason}")
-      NotUtf8(bad) =>
-        io.report(2, "unevensort: {system.unquoted_line(bad.name else "the input")} isn't UTF-8")
+      NotUtf8(bad) => io.report(2, "unevensort: {system.unquoted_line(bad.name)} isn't UTF-8")
     }
   }
 

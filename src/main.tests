@@ -316,7 +316,8 @@ test "refuses input that it can't read" with scenarios {
   with_tool(() => {
     expect run_command("x --nodes 9") == refusal(2, "\"x\": no such file or folder")
     write_file("binary", [u8(0xff), '\n'])
-    expect run_command("binary --nodes 9") == refusal(2, "the input isn't UTF-8")
+    expect run_command("binary --nodes 9") == refusal(2, "binary isn't UTF-8")
+    expect run_command("--nodes 9", input: [u8(0xff)]) == refusal(2, "the input isn't UTF-8")
   })
 }
 
