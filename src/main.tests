@@ -562,6 +562,9 @@ table Mistake   | options: Str                    | message: Str {
   empty_node    | "--nodes 9,0"                   | "--nodes has to list capacities of 1 or more, as in 400,250,150"
   large_batch   | "--nodes 9,3 --batch 4"         | "--batch is more than a node can hold"
   total_loss    | "--nodes 9 --loss 100"          | "--loss must be 0 to 99"
+  long_delay    | "--nodes 9 --delay 65536"       | "--delay must be from 1 to 65535"
+  no_delay      | "--nodes 9 --delay 0"           | "--delay must be from 1 to 65535"
+  minus_delay   | "--nodes 9 --delay -1"          | "--delay must be from 1 to 65535"
   early_restart | "--nodes 9 --crash 0@5..5"      | "--crash has to be NODE@TICK, or NODE@TICK..LATER_TICK"
   unknown_node  | "--nodes 9 --cut-off 1@5"       | "an outage names a node that isn't there (they're numbered from 0)"
   empty_key     | "--nodes 1 --key ''"            | `--key "" has no column`
@@ -580,4 +583,15 @@ test "refuses options that make no sense" with scenarios {
       expect run_command("in {mistake.options}") == refusal(2, "{mistake.message} (see --help)")
     }
   )
+}
+
+test "an option takes both ends of the range that its refusal gives" with scenarios {
+  option = "--nodes 9 --show records {each("--loss", "--duplicates", "--delay")}"
+  with_tool(() => {
+    ends = run_command("{option} 99999").stderr.words().filter_map(word => word.to_int())
+    expect ends.size == 2
+    for end in ends {
+      expect run_command("{option} {end}", input: "") == CommandResult {}
+    }
+  })
 }
