@@ -19,7 +19,7 @@ pub data Options {
   samples: Size = 100,      // how many keys each node samples
   loss: Loss = 5,           // the percentage of messages that are lost
   duplicates: Percent = 5,  // the percentage of the rest that arrive twice
-  delay: Delay = 5,         // the most ticks that a message takes
+  delay: Int = 5,           // the most ticks that a message takes (1 to 65535)
   crash: List<Outage>,      // crash a node, as in 2@60, or restart it too, as in 2@60..200
   cut_off: List<Outage>,    // cut a node off from the others, in the same form
   seed: Int = 1,            // the same seed repeats a run
@@ -27,6 +27,7 @@ pub data Options {
 }
   where batch is none or nodes.capacities.all(capacity => capacity >= (batch else 0)),
     "--batch is more than a node can hold",
+    1 <= delay <= 65535, "--delay must be from 1 to 65535",
     (crash + cut_off).all(outage => outage.node < nodes.capacities.size),
     "an outage names a node that isn't there (they're numbered from 0)"
 
@@ -102,7 +103,7 @@ pub fn Options.setup(self) -> Setup {
   Setup {
     capacities: @nodes.capacities,
     sample_size: @samples,
-    conditions: Conditions { loss: @loss, duplication: @duplicates, max_delay: @delay },
+    conditions: Conditions { loss: @loss, duplication: @duplicates, max_delay: Delay(@delay) },
     outages: Schedule { crashes: @crash, cut_offs: @cut_off },
     seed: @seed,
   }
