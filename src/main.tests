@@ -409,6 +409,7 @@ const exports: List<(Text, Text)> = [
   ("tue.tsv", "city\tid\nBern\t3\n"),
   ("none.tsv", ""),
   ("blank.tsv", "\n"),
+  ("marks.tsv", "\u{feff}\u{feff}id\tcity\n"),
   ("mark.tsv", "\u{feff}"),
   ("bad.tsv", "id\tn\na\t1e3\n"),
   ("windows.tsv", "\u{feff}id\tn\r\nb\t2\r\n"),
@@ -420,6 +421,7 @@ table Mismatch | options: Str                                | differs: Str | ga
   swapped      | "mon.tsv tue.tsv --key city --show records" | "tue.tsv"    | "mon.tsv"
   blank_first  | "none.tsv blank.tsv mon.tsv --key city"     | "mon.tsv"    | "blank.tsv"
   only_a_mark  | "mon.tsv mark.tsv"                          | "mark.tsv"   | "mon.tsv"
+  two_marks    | "mon.tsv marks.tsv"                         | "marks.tsv"  | "mon.tsv"
   wider        | "windows.tsv wider.tsv"                     | "wider.tsv"  | "windows.tsv"
   no_header    | "bad.tsv none.tsv windows.tsv bare.tsv wider.tsv --key n:number" | "bare.tsv"
     | "bad.tsv"

@@ -152,7 +152,7 @@ fn Day.text(self, uses_headers: Bool) -> Text {
   if @is_unfinished and lines.last() != "\n" { text.trim_suffix("\n") } else { text }
 }
 
-fn names_on(line: Str) -> Str { line.lines()[0].trim_prefix("\u{feff}") }
+fn names_on(text: Str) -> Str { text.cut('\n').0.trim_prefix("\u{feff}").trim_suffix("\r") }
 
 test "several files print what one would, apart from where each line is, or one is refused" (
   days: Days,
