@@ -96,8 +96,9 @@
 - A node that comes back from being cut off takes up the plan that the others share, and drops what
   it gathered alone. They keep what they have, so it may end with no records.
 - If nodes that were all running lose touch so that each is alone, as two do when either is cut off,
-  none can tell which was cut off. When they meet, the whole input is divided among them again. A node
-  that was alone because the others were down keeps what it has.
+  none can tell which was cut off. When they meet, the whole input is divided among them again, unless
+  the sort has been finished by then. A node that was alone because the others were down keeps what
+  it has.
 - A node may own several pieces, or none. Pieces with no records aren't listed.
 - A receiver that overflows keeps a lower part of its interval that fits, and the rest is divided among
   the others.

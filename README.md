@@ -111,7 +111,7 @@ One that failed would be a panic, with no pieces. That none ever fails is only t
 - That a key is copied only a few times, however many nodes there are.
 - That the nodes' shares of the records follow their capacity, even in a flood. That takes a fair
   sample, a good estimate of spare room, and a leader that plans by them.
-- That a node that's cut off doesn't cost the others their shares, or what two or more of them have
+- That a node that's cut off doesn't cost two or more others their shares, or what they have
   gathered. A network that loses many heartbeats in a row can still get a healthy node taken for crashed.
 - That the printed peak matches a count made from outside the nodes, and that it's no less than the
   output that's credited to the node.

@@ -322,6 +322,11 @@ fn sort_with_cut_off(node_count: Size, cut_off: Outage, seed: Int) -> Outcome {
 
 fn expect_no_harm_to_others(node_count: Size, cut_off: Outage, seed: Int) {
   outcome = sort_with_cut_off(node_count, cut_off, seed)
+
+  // Of two nodes, either may finish the whole sort alone, before they can share a plan again.
+  ended_alone = outcome.timeline.last()?.action is some(:announced(plan)) and plan.readers.size == 1
+  if node_count == 2 and ended_alone { return }
+
   for id in 0..node_count {
     if id == cut_off.node { continue }
 
@@ -346,6 +351,11 @@ test "a node that's cut off never costs the others their shares" (
 ) {
   cut_off = Outage { node: node % node_count, from, until: from + length + 1 }
   expect_no_harm_to_others(node_count, cut_off, seed)
+}
+
+test "a sort that one of two nodes has finished alone isn't done again when they meet" {
+  outcome = sort_with_cut_off(2, Outage { node: 1, from: 1, until: 137 }, 47)
+  expect outcome.held_by(1) == 100 and outcome.ticks < 160
 }
 
 // A silence of 40 ticks is taken for a crash.
