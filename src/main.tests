@@ -1,15 +1,6 @@
 // These tests run the real main on a simulated machine.
 import server/scenarios { CommandResult, run_command, write_file }
-
-const fruit = "pear\t1\nfig\t2\npear\t3\napple\t4\npear\t5\npear\t6\npear\t7\nkiwi\t8\n"
-
-fn with_tool(scene: fn()) {
-  scenarios.run(main, autostart: false, files: [("in", fruit)], scene)
-}
-
-fn refusal(exit_code: u8, message: Str) -> CommandResult {
-  CommandResult { exit_code, stderr: "unevensort: {message}\n" }
-}
+import ./commands { fruit, lack_of_room, refusal, with_tool }
 
 test "prints the pieces and the totals" with scenarios {
   expected = """
@@ -272,23 +263,14 @@ test "a table that's refused prints nothing, not even its header" with scenarios
       )
     expect run_command("{command} 9 --key id", input: "")
       == refusal(2, `--key "id" names a column, but there's no header (see --help)`)
-    expect run_command("{command} 2,2", input: "id\nc\nb\na\n") == refusal(
-      1,
-      "the input has 3 records, but the surviving nodes have room for 2, after each sets aside 1 for a batch",
-    )
+    expect run_command("{command} 2,2", input: "id\nc\nb\na\n") == lack_of_room(records: 3, room: 2)
   })
 }
 
 test "a sort that can't finish gives no pieces" with scenarios {
   with_tool(() => {
-    expect run_command("in --nodes 8,8 --crash 1@30") == refusal(
-      1,
-      "the input has 8 records, but the surviving nodes have room for 7, after each sets aside 1 for a batch",
-    )
-    expect run_command("--nodes 3", input: "k\n".repeat(400)) == refusal(
-      1,
-      "the input has 400 records, but the surviving nodes have room for 2, after each sets aside 1 for a batch",
-    )
+    expect run_command("in --nodes 8,8 --crash 1@30") == lack_of_room(records: 8, room: 7)
+    expect run_command("--nodes 3", input: "k\n".repeat(400)) == lack_of_room(records: 400, room: 2)
     expect run_command("in --nodes 99 --crash 0@3") == refusal(1, "no node survives")
   })
 }
@@ -329,15 +311,8 @@ const days: List<(Text, Text)> = [
   ("none.tsv", ""),
 ]
 
-fn with_files(files: [(Text, Text)], scene: fn()) {
-  scenarios.run(main, autostart: false, () => {
-    for (name, text) in files { write_file(name, text) }
-    scene()
-  })
-}
-
 test "records that tie come out in the order of their files as given" with scenarios {
-  with_files(days, () => {
+  with_tool(days, () => {
     expect run_command("wed.tsv mon.tsv tue.tsv --nodes 4,6,4,3 --crash 1@30 --show records")
       == CommandResult {
         stdout: "apple\tw1\nfig\tt2\nkiwi\tm2\nkiwi\tt3\npear\tw2\npear\tm1\npear\tm3\npear\tt1\n",
@@ -346,18 +321,15 @@ test "records that tie come out in the order of their files as given" with scena
 }
 
 test "a file that's named twice is read twice" with scenarios {
-  with_files([("a.tsv", "a1\t7\na2\t\na3\t10\n"), ("b.tsv", "b1\t007.0\nb2\t-2\n")], () => {
+  with_tool([("a.tsv", "a1\t7\na2\t\na3\t10\n"), ("b.tsv", "b1\t007.0\nb2\t-2\n")], () => {
     expect run_command("a.tsv b.tsv a.tsv --nodes 6,6 --key 2:number:desc --show records")
       == CommandResult { stdout: "a3\t10\na3\t10\na1\t7\nb1\t007.0\na1\t7\nb2\t-2\na2\t\na2\t\n" }
   })
 }
 
 test "the nodes need room for all of the files" with scenarios {
-  with_files(days, () => {
-    expect run_command("mon.tsv tue.tsv wed.tsv --nodes 5,4") == refusal(
-      1,
-      "the input has 8 records, but the surviving nodes have room for 7, after each sets aside 1 for a batch",
-    )
+  with_tool(days, () => {
+    expect run_command("mon.tsv tue.tsv wed.tsv --nodes 5,4") == lack_of_room(records: 8, room: 7)
   })
 }
 
@@ -377,14 +349,14 @@ table Pair        | options: Str              | first: Str | second: Str        
 
 test "lines never run together, and no file's header is sorted" with scenarios {
   pair = each(Pair.all)
-  with_files([("a", pair.first), ("b", pair.second)], () => {
+  with_tool([("a", pair.first), ("b", pair.second)], () => {
     expect run_command("a b --nodes 3 --show records {pair.options}", input: "unread\n")
       == CommandResult { stdout: pair.output }
   })
 }
 
 test "each file may begin with a byte order mark" with scenarios {
-  with_files([("a.tsv", "\u{feff}a\nc\n"), ("b.tsv", "\u{feff}b\nd\n")], () => {
+  with_tool([("a.tsv", "\u{feff}a\nc\n"), ("b.tsv", "\u{feff}b\nd\n")], () => {
     expect run_command("a.tsv b.tsv --nodes 4,3 --show records")
       == CommandResult { stdout: "\u{feff}a\n\u{feff}b\nc\nd\n" }
   })
@@ -397,7 +369,7 @@ test "files with mixed line ends are sorted as one table" with scenarios {
     ("tue.tsv", "id\tcity\n5\tOslo\n6\n7\tRome\n"),
   ]
   options = "--nodes 4,4,4 --cut-off 2@10..90 --header --key city --show records"
-  with_files(files, () => {
+  with_tool(files, () => {
     expect run_command("mon.tsv none.tsv tue.tsv {options}") == CommandResult {
       stdout: "\u{feff}id\tcity\r\n3\t\r\n6\n2\tOslo\r\n5\tOslo\n1\tRome\r\n4\tRome\n7\tRome\n",
     }
@@ -430,14 +402,14 @@ table Mismatch | options: Str                                | differs: Str | ga
 test "a file that doesn't begin with the header is refused, ahead of a bad key or number"
     with scenarios {
   mismatch = each(Mismatch.all)
-  with_files(exports, () => {
+  with_tool(exports, () => {
     expect run_command("{mismatch.options} --nodes 9 --header")
       == refusal(2, "{mismatch.differs} line 1: doesn't match the header at {mismatch.gave} line 1")
   })
 }
 
 test "a later file that can't be read is refused ahead of a header that differs" with scenarios {
-  with_files(exports, () => {
+  with_tool(exports, () => {
     write_file("binary", [u8(0xff)])
     expect run_command("mon.tsv tue.tsv x --nodes 9 --header")
       == refusal(2, `"x": no such file or folder`)
@@ -448,7 +420,7 @@ test "a later file that can't be read is refused ahead of a header that differs"
 
 test "the first file that can't be read is named, ahead of any bad number" with scenarios {
   missing = refusal(2, `"tue.tsv": no such file or folder`)
-  with_files([("mon.tsv", "a\tx\n")], () => {
+  with_tool([("mon.tsv", "a\tx\n")], () => {
     // Only a join of these two would be UTF-8.
     write_file("start", [u8(0xc3)])
     write_file("end", [u8(0xa9)])
@@ -485,7 +457,7 @@ test "headings name each file as it was given" with scenarios {
     """
 
   command = "mon.tsv none.tsv late/tue.tsv --nodes 5,4 --loss 0 --duplicates 0 --delay 1"
-  with_files(days, () => {
+  with_tool(days, () => {
     expect run_command(command) == CommandResult { stdout: expected }
   })
 }
@@ -501,7 +473,7 @@ test "dividing points name their files" with scenarios {
 
   command =
     "mon.tsv tue.tsv wed.tsv --nodes 4,4,4 --loss 0 --duplicates 0 --delay 1 --show timeline"
-  with_files(days, () => {
+  with_tool(days, () => {
     expect run_command(command) == CommandResult { stdout: expected }
   })
 }
@@ -524,7 +496,7 @@ test "an empty file counts as one of two" with scenarios {
     """
 
   command = "none.tsv tue.tsv --nodes 5 --show summary"
-  with_files(days, () => {
+  with_tool(days, () => {
     expect run_command(command) == CommandResult { stdout: expected }
   })
 }
@@ -536,7 +508,7 @@ test "the first bad number is given by its file and line" with scenarios {
     ("wed.tsv", "g\tx\n"),
     ("thu.tsv", "a\t1\ng\tx\n"),
   ]
-  with_files(files, () => {
+  with_tool(files, () => {
     expect run_command("mon.tsv tue.tsv wed.tsv --nodes 3 --key 2:number")
       == refusal(2, `tue.tsv line 4: "1e3" isn't a number`)
     expect run_command("tue.tsv tue.tsv --nodes 3 --key 1:number --header")
@@ -550,7 +522,7 @@ test "the first bad number is given by its file and line" with scenarios {
 
 test "a name is shown as given, but can't break a line" with scenarios {
   (name, shown) = each((`é "1" \.tsv`, `é "1" \.tsv`), ("a\n\u{1b}", `a\x0a\x1b`))
-  with_files([(name, "x\n")], () => {
+  with_tool([(name, "x\n")], () => {
     command = "'./{name}' '{name}' --nodes 3"
     expect run_command(command).stdout.lines()[0]
       == "piece 1: node 0, 2 records, from \"x\" (./{shown} line 1) to \"x\" ({shown} line 1)"
