@@ -4,6 +4,14 @@ import ./main
 
 pub const fruit = "pear\t1\nfig\t2\npear\t3\napple\t4\npear\t5\npear\t6\npear\t7\nkiwi\t8\n"
 
+pub const days: List<(Text, Text)> = [
+  ("mon.tsv", "pear\tm1\nkiwi\tm2\npear\tm3\n"),
+  ("tue.tsv", "pear\tt1\nfig\tt2\nkiwi\tt3\n"),
+  ("wed.tsv", "apple\tw1\npear\tw2\n"),
+  ("late/tue.tsv", "pear\tt1\nfig\tt2\nkiwi\tt3\n"),
+  ("none.tsv", ""),
+]
+
 // Each file is a name and a text. Unless others are given, there's just `fruit`, in a file "in".
 pub fn with_tool(files: [(Text, Text)] = [("in", fruit)], scene: fn()) {
   scenarios.run(main.main, autostart: false, () => {

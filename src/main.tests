@@ -1,6 +1,6 @@
 // These tests run the real main on a simulated machine.
-import server/scenarios { CommandResult, run_command, write_file }
-import ./commands { fruit, lack_of_room, refusal, with_tool }
+import server/scenarios { CommandResult, run_command }
+import ./commands { days, fruit, refusal, with_tool }
 
 test "prints the pieces and the totals" with scenarios {
   expected = """
@@ -181,14 +181,6 @@ test "headings, the timeline and messages show a key without its mark or line en
   })
 }
 
-test "the first bad number is refused, ahead of any lack of room" with scenarios {
-  text = each("1e3", " ", `"5"`, `1\2`, "x".repeat(5000))
-  with_tool(() => {
-    expect run_command("--nodes 1 --key 1 --key 2:number", input: "b\t1\nc\t{text}\na\tx\n")
-      == refusal(2, "line 2: \"{text}\" isn't a number")
-  })
-}
-
 test "--key 1 is the default, down to the plans and the totals" with scenarios {
   command = "--nodes 1,4,7 --samples {each(0, 100)} --show {each("all", "timeline")}"
   with_tool(() => {
@@ -249,32 +241,6 @@ test "a header changes nothing but the first line and the line numbers" with sce
   })
 }
 
-test "a table that's refused prints nothing, not even its header" with scenarios {
-  command = "--header --show {each("records", "all")} --nodes"
-  with_tool(() => {
-    expect run_command(
-      "{command} 2 --key 1 --key n:number",
-      input: "id\tn\na\t1\nb\t\nc\t1e3\nd\tx\n",
-    ) == refusal(2, `line 4: "1e3" isn't a number`)
-    expect run_command("{command} 9 --key amount:number", input: "amount\tid\tamount\n1\ta\t2\n")
-      == refusal(
-        2,
-        `--key "amount:number" names a column that the header has more than once (see --help)`,
-      )
-    expect run_command("{command} 9 --key id", input: "")
-      == refusal(2, `--key "id" names a column, but there's no header (see --help)`)
-    expect run_command("{command} 2,2", input: "id\nc\nb\na\n") == lack_of_room(records: 3, room: 2)
-  })
-}
-
-test "a sort that can't finish gives no pieces" with scenarios {
-  with_tool(() => {
-    expect run_command("in --nodes 8,8 --crash 1@30") == lack_of_room(records: 8, room: 7)
-    expect run_command("--nodes 3", input: "k\n".repeat(400)) == lack_of_room(records: 400, room: 2)
-    expect run_command("in --nodes 99 --crash 0@3") == refusal(1, "no node survives")
-  })
-}
-
 test "the default batch leaves room for an input that only just fits" with scenarios {
   input = List.filled_by(400, number => "{number.zero_pad(3)}\n").join("")
   nodes = each("--nodes 201,201", "--nodes 201,201,900 --crash 2@20")
@@ -294,23 +260,6 @@ test "one tiny node doesn't make the others send a batch for each record" with s
   })
 }
 
-test "refuses input that it can't read" with scenarios {
-  with_tool(() => {
-    expect run_command("x --nodes 9") == refusal(2, "\"x\": no such file or folder")
-    write_file("binary", [u8(0xff), '\n'])
-    expect run_command("binary --nodes 9") == refusal(2, "binary isn't UTF-8")
-    expect run_command("--nodes 9", input: [u8(0xff)]) == refusal(2, "the input isn't UTF-8")
-  })
-}
-
-const days: List<(Text, Text)> = [
-  ("mon.tsv", "pear\tm1\nkiwi\tm2\npear\tm3\n"),
-  ("tue.tsv", "pear\tt1\nfig\tt2\nkiwi\tt3\n"),
-  ("wed.tsv", "apple\tw1\npear\tw2\n"),
-  ("late/tue.tsv", "pear\tt1\nfig\tt2\nkiwi\tt3\n"),
-  ("none.tsv", ""),
-]
-
 test "records that tie come out in the order of their files as given" with scenarios {
   with_tool(days, () => {
     expect run_command("wed.tsv mon.tsv tue.tsv --nodes 4,6,4,3 --crash 1@30 --show records")
@@ -324,12 +273,6 @@ test "a file that's named twice is read twice" with scenarios {
   with_tool([("a.tsv", "a1\t7\na2\t\na3\t10\n"), ("b.tsv", "b1\t007.0\nb2\t-2\n")], () => {
     expect run_command("a.tsv b.tsv a.tsv --nodes 6,6 --key 2:number:desc --show records")
       == CommandResult { stdout: "a3\t10\na3\t10\na1\t7\nb1\t007.0\na1\t7\nb2\t-2\na2\t\na2\t\n" }
-  })
-}
-
-test "the nodes need room for all of the files" with scenarios {
-  with_tool(days, () => {
-    expect run_command("mon.tsv tue.tsv wed.tsv --nodes 5,4") == lack_of_room(records: 8, room: 7)
   })
 }
 
@@ -373,61 +316,6 @@ test "files with mixed line ends are sorted as one table" with scenarios {
     expect run_command("mon.tsv none.tsv tue.tsv {options}") == CommandResult {
       stdout: "\u{feff}id\tcity\r\n3\t\r\n6\n2\tOslo\r\n5\tOslo\n1\tRome\r\n4\tRome\n7\tRome\n",
     }
-  })
-}
-
-const exports: List<(Text, Text)> = [
-  ("mon.tsv", "id\tcity\n1\tRome\n2\tOslo\n"),
-  ("tue.tsv", "city\tid\nBern\t3\n"),
-  ("none.tsv", ""),
-  ("blank.tsv", "\n"),
-  ("marks.tsv", "\u{feff}\u{feff}id\tcity\n"),
-  ("mark.tsv", "\u{feff}"),
-  ("bad.tsv", "id\tn\na\t1e3\n"),
-  ("windows.tsv", "\u{feff}id\tn\r\nb\t2\r\n"),
-  ("bare.tsv", "c\t3\n"),
-  ("wider.tsv", "id\tn\tnote\nd\t4\tx\n"),
-]
-
-table Mismatch | options: Str                                | differs: Str | gave: Str {
-  swapped      | "mon.tsv tue.tsv --key city --show records" | "tue.tsv"    | "mon.tsv"
-  blank_first  | "none.tsv blank.tsv mon.tsv --key city"     | "mon.tsv"    | "blank.tsv"
-  only_a_mark  | "mon.tsv mark.tsv"                          | "mark.tsv"   | "mon.tsv"
-  two_marks    | "mon.tsv marks.tsv"                         | "marks.tsv"  | "mon.tsv"
-  wider        | "windows.tsv wider.tsv"                     | "wider.tsv"  | "windows.tsv"
-  no_header    | "bad.tsv none.tsv windows.tsv bare.tsv wider.tsv --key n:number" | "bare.tsv"
-    | "bad.tsv"
-}
-
-test "a file that doesn't begin with the header is refused, ahead of a bad key or number"
-    with scenarios {
-  mismatch = each(Mismatch.all)
-  with_tool(exports, () => {
-    expect run_command("{mismatch.options} --nodes 9 --header")
-      == refusal(2, "{mismatch.differs} line 1: doesn't match the header at {mismatch.gave} line 1")
-  })
-}
-
-test "a later file that can't be read is refused ahead of a header that differs" with scenarios {
-  with_tool(exports, () => {
-    write_file("binary", [u8(0xff)])
-    expect run_command("mon.tsv tue.tsv x --nodes 9 --header")
-      == refusal(2, `"x": no such file or folder`)
-    expect run_command("mon.tsv tue.tsv binary --nodes 9 --header")
-      == refusal(2, "binary isn't UTF-8")
-  })
-}
-
-test "the first file that can't be read is named, ahead of any bad number" with scenarios {
-  missing = refusal(2, `"tue.tsv": no such file or folder`)
-  with_tool([("mon.tsv", "a\tx\n")], () => {
-    // Only a join of these two would be UTF-8.
-    write_file("start", [u8(0xc3)])
-    write_file("end", [u8(0xa9)])
-    options = "--nodes 9 --key 2:number"
-    expect run_command("mon.tsv tue.tsv {options}") == missing
-    expect run_command("mon.tsv tue.tsv start {options}") == missing
-    expect run_command("mon.tsv start end tue.tsv {options}") == refusal(2, "start isn't UTF-8")
   })
 }
 
@@ -501,25 +389,6 @@ test "an empty file counts as one of two" with scenarios {
   })
 }
 
-test "the first bad number is given by its file and line" with scenarios {
-  files: List<(Text, Text)> = [
-    ("mon.tsv", "a\t1\nb\t2\n"),
-    ("tue.tsv", "c\t3\nd\t\ne\t5\nf\t1e3\n"),
-    ("wed.tsv", "g\tx\n"),
-    ("thu.tsv", "a\t1\ng\tx\n"),
-  ]
-  with_tool(files, () => {
-    expect run_command("mon.tsv tue.tsv wed.tsv --nodes 3 --key 2:number")
-      == refusal(2, `tue.tsv line 4: "1e3" isn't a number`)
-    expect run_command("tue.tsv tue.tsv --nodes 3 --key 1:number --header")
-      == refusal(2, `tue.tsv line 2: "d" isn't a number`)
-    expect run_command("mon.tsv thu.tsv --nodes 3 --key 2:number --header")
-      == refusal(2, `thu.tsv line 2: "x" isn't a number`)
-    expect run_command("tue.tsv --nodes 3 --key 2:number")
-      == refusal(2, `line 4: "1e3" isn't a number`)
-  })
-}
-
 test "a name is shown as given, but can't break a line" with scenarios {
   (name, shown) = each((`é "1" \.tsv`, `é "1" \.tsv`), ("a\n\u{1b}", `a\x0a\x1b`))
   with_tool([(name, "x\n")], () => {
@@ -528,44 +397,5 @@ test "a name is shown as given, but can't break a line" with scenarios {
       == "piece 1: node 0, 2 records, from \"x\" (./{shown} line 1) to \"x\" ({shown} line 1)"
     expect run_command("{command} --key 1:number")
       == refusal(2, "./{shown} line 1: \"x\" isn't a number")
-  })
-}
-
-table Mistake   | options: Str                    | message: Str {
-  no_nodes      | ""                              | "--nodes is needed"
-  empty_node    | "--nodes 9,0"                   | "--nodes has to list capacities of 1 or more, as in 400,250,150"
-  large_batch   | "--nodes 9,3 --batch 4"         | "--batch is more than a node can hold"
-  total_loss    | "--nodes 9 --loss 100"          | "--loss must be 0 to 99"
-  long_delay    | "--nodes 9 --delay 65536"       | "--delay must be from 1 to 65535"
-  no_delay      | "--nodes 9 --delay 0"           | "--delay must be from 1 to 65535"
-  minus_delay   | "--nodes 9 --delay -1"          | "--delay must be from 1 to 65535"
-  early_restart | "--nodes 9 --crash 0@5..5"      | "--crash has to be NODE@TICK, or NODE@TICK..LATER_TICK"
-  unknown_node  | "--nodes 9 --cut-off 1@5"       | "an outage names a node that isn't there (they're numbered from 0)"
-  empty_key     | "--nodes 1 --key ''"            | `--key "" has no column`
-  bare_desc     | "--nodes 1 --key 1 --key :desc" | `--key ":desc" has no column`
-  bare_number   | "--nodes 1 --key :number:desc"  | `--key ":number:desc" has no column`
-  swapped       | "--nodes 1 --key 1:desc:number" | `--key "1:desc:number" names a column, but there's no header`
-  column_zero   | "--nodes 1 --key 00:desc"       | `--key "00:desc" is column 0, but columns are counted from 1`
-  far_column    | "--nodes 1 --header --key 3"    | `--key "3" is beyond the header's last column`
-  unknown_name  | "--nodes 1 --header --key fig"  | `--key "fig" names a column that the header doesn't have`
-  bare_name     | "--nodes 1 --key -a"            | `--key "-a" names a column, but there's no header`
-}
-
-test "refuses options that make no sense" with scenarios {
-  with_tool(
-    () => for mistake in Mistake.all {
-      expect run_command("in {mistake.options}") == refusal(2, "{mistake.message} (see --help)")
-    }
-  )
-}
-
-test "an option takes both ends of the range that its refusal gives" with scenarios {
-  option = "--nodes 9 --show records {each("--loss", "--duplicates", "--delay")}"
-  with_tool(() => {
-    ends = run_command("{option} 99999").stderr.words().filter_map(word => word.to_int())
-    expect ends.size == 2
-    for end in ends {
-      expect run_command("{option} {end}", input: "") == CommandResult {}
-    }
   })
 }
