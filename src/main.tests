@@ -1,6 +1,7 @@
-// These tests run the real main on a simulated machine.
+// What the command prints for one input: its pieces and timeline, then its keys, then its header.
+// Its other tests are in marks.tests, several_files.tests, refusals.tests and model.tests.
 import server/scenarios { CommandResult, run_command }
-import ./commands { days, fruit, refusal, with_tool }
+import ./commands { fruit, with_tool }
 
 test "prints the pieces and the totals" with scenarios {
   expected = """
@@ -39,6 +40,16 @@ test "prints the pieces and the totals" with scenarios {
   })
 }
 
+test "prints just the records, from a file or standard input" with scenarios {
+  with_tool(() => {
+    expect run_command("in --nodes 4,6,4,3 --crash 1@30 --cut-off 0@9..90 --show records").stdout
+      == "apple\t4\nfig\t2\nkiwi\t8\npear\t1\npear\t3\npear\t5\npear\t6\npear\t7\n"
+    expect run_command("--nodes 2,2 --show records", input: "y\nx")
+      == CommandResult { stdout: "x\ny\n" }
+    expect run_command("--nodes 1 --show records", input: "") == CommandResult {}
+  })
+}
+
 test "the timeline shows each plan, and what led to it" with scenarios {
   expected = """
     tick 0: node 0 crashes
@@ -70,13 +81,22 @@ test "the timeline shows a stretch that nobody has room for" with scenarios {
   })
 }
 
-test "prints just the records, from a file or standard input" with scenarios {
+test "the default batch leaves room for an input that only just fits" with scenarios {
+  input = List.filled_by(400, number => "{number.zero_pad(3)}\n").join("")
+  nodes = each("--nodes 201,201", "--nodes 201,201,900 --crash 2@20")
   with_tool(() => {
-    expect run_command("in --nodes 4,6,4,3 --crash 1@30 --cut-off 0@9..90 --show records").stdout
-      == "apple\t4\nfig\t2\nkiwi\t8\npear\t1\npear\t3\npear\t5\npear\t6\npear\t7\n"
-    expect run_command("--nodes 2,2 --show records", input: "y\nx")
-      == CommandResult { stdout: "x\ny\n" }
-    expect run_command("--nodes 1 --show records", input: "") == CommandResult {}
+    expect run_command("{nodes} --show records", input: input) == CommandResult { stdout: input }
+  })
+}
+
+test "one tiny node doesn't make the others send a batch for each record" with scenarios {
+  input = List.filled_by(3000, number => "{number.zero_pad(4)}\n").join("")
+  with_tool(() => {
+    summary = run_command("--nodes 2000,2000,2 --show summary", input: input).stdout
+    row = summary.lines().first_where(line => line.starts_with("batches ")) else never
+    expect row.words().get(1)?.replace(",", "").to_int() is some(sent) and sent < 1000
+    expect run_command("--nodes 2000,2000,2 --show timeline", input: input).stdout.lines()[0]
+      == "tick 0: node 2 sits out, since it can't hold a batch"
   })
 }
 
@@ -112,6 +132,14 @@ test "prints each line just as it came, in a stable order" (drawn: OddLines) wit
   })
 }
 
+test "--key 1 is the default, down to the plans and the totals" with scenarios {
+  command = "--nodes 1,4,7 --samples {each(0, 100)} --show {each("all", "timeline")}"
+  with_tool(() => {
+    expect run_command("{command} --key 1", input: "\n{fruit}")
+      == run_command(command, input: "\n{fruit}")
+  })
+}
+
 test "sorts by several keys, each in its own direction" with scenarios {
   input = "1\ta\tz\n2\n3\tab\tb\n4\t\ta\n5\ta\tb\n6\té\n7\ta\tb\n8\tB\ta\n"
   expected = "6\té\n3\tab\tb\n5\ta\tb\n7\ta\tb\n1\ta\tz\n8\tB\ta\n2\n4\t\ta\n"
@@ -142,50 +170,6 @@ test "a flood of one number is divided, and shown as each line has it" with scen
         `piece 1: node 0, 2 records, from "7" (line 1) to "007" (line 2)`,
         `piece 2: node 1, 2 records, from "7.0" (line 3) to "+7" (line 4)`,
       ]
-  })
-}
-
-test "a Windows line end is no part of a key" with scenarios {
-  end = each("\n", "")
-  with_tool(() => {
-    expect run_command("--nodes 3 --key 2 --show records", input: "1\tx\r\n2\tx{end}")
-      == CommandResult { stdout: "1\tx\r\n2\tx\n" }
-    expect run_command("--nodes 3 --key 2", input: "1\tx\r\n2\tx\r\r{end}").stdout.lines()[0]
-      == `piece 1: node 0, 2 records, from "x" (line 1) to "x�" (line 2)`
-  })
-}
-
-table Marked | options: Str                      | input: Str                     | output: Str {
-  joined     | "--nodes 4,3"                     | "\u{feff}a\nc\n\u{feff}b\nd\n" | "\u{feff}a\n\u{feff}b\nc\nd\n"
-  numbers    | "--nodes 5,4 --key 1:number:desc" | "\u{feff}2\r\n10\r\n\u{feff}\r\n\u{feff}2.0\n3\n2\n"
-    | "10\r\n3\n\u{feff}2\r\n\u{feff}2.0\n2\n\u{feff}\r\n"
-  elsewhere  | "--nodes 6,5 --key 1 --key 2"
-    | "\u{feff}\u{feff}a\nb\r\r\nb\r\tx\nb\t\u{feff}a\nb\tz\r\n\u{feff}b\r\nb\n"
-    | "\u{feff}b\r\nb\nb\tz\r\nb\t\u{feff}a\nb\r\r\nb\r\tx\n\u{feff}\u{feff}a\n"
-}
-
-test "one byte order mark that begins a line is no part of a key" with scenarios {
-  marked = each(Marked.all)
-  with_tool(() => {
-    expect run_command("{marked.options} --show records", input: marked.input)
-      == CommandResult { stdout: marked.output }
-  })
-}
-
-test "headings, the timeline and messages show a key without its mark or line end" with scenarios {
-  plain = "pear\nfig\nkiwi\napple\n"
-  dressed = plain.lines().map(line => "\u{feff}{line}\r\n").join("")
-  command = "--nodes 3,3 {each("--show summary", "--show timeline", "--key 1:number")}"
-  with_tool(() => {
-    expect run_command(command, input: dressed) == run_command(command, input: plain)
-  })
-}
-
-test "--key 1 is the default, down to the plans and the totals" with scenarios {
-  command = "--nodes 1,4,7 --samples {each(0, 100)} --show {each("all", "timeline")}"
-  with_tool(() => {
-    expect run_command("{command} --key 1", input: "\n{fruit}")
-      == run_command(command, input: "\n{fruit}")
   })
 }
 
@@ -238,164 +222,5 @@ test "a header changes nothing but the first line and the line numbers" with sce
     if show == "all" { expected = "header: name\tid\r\n{expected}" }
     expect run_command("{command} --header", input: "name\tid\r\n{fruit}")
       == CommandResult { stdout: expected }
-  })
-}
-
-test "the default batch leaves room for an input that only just fits" with scenarios {
-  input = List.filled_by(400, number => "{number.zero_pad(3)}\n").join("")
-  nodes = each("--nodes 201,201", "--nodes 201,201,900 --crash 2@20")
-  with_tool(() => {
-    expect run_command("{nodes} --show records", input: input) == CommandResult { stdout: input }
-  })
-}
-
-test "one tiny node doesn't make the others send a batch for each record" with scenarios {
-  input = List.filled_by(3000, number => "{number.zero_pad(4)}\n").join("")
-  with_tool(() => {
-    summary = run_command("--nodes 2000,2000,2 --show summary", input: input).stdout
-    row = summary.lines().first_where(line => line.starts_with("batches ")) else never
-    expect row.words().get(1)?.replace(",", "").to_int() is some(sent) and sent < 1000
-    expect run_command("--nodes 2000,2000,2 --show timeline", input: input).stdout.lines()[0]
-      == "tick 0: node 2 sits out, since it can't hold a batch"
-  })
-}
-
-test "records that tie come out in the order of their files as given" with scenarios {
-  with_tool(days, () => {
-    expect run_command("wed.tsv mon.tsv tue.tsv --nodes 4,6,4,3 --crash 1@30 --show records")
-      == CommandResult {
-        stdout: "apple\tw1\nfig\tt2\nkiwi\tm2\nkiwi\tt3\npear\tw2\npear\tm1\npear\tm3\npear\tt1\n",
-      }
-  })
-}
-
-test "a file that's named twice is read twice" with scenarios {
-  with_tool([("a.tsv", "a1\t7\na2\t\na3\t10\n"), ("b.tsv", "b1\t007.0\nb2\t-2\n")], () => {
-    expect run_command("a.tsv b.tsv a.tsv --nodes 6,6 --key 2:number:desc --show records")
-      == CommandResult { stdout: "a3\t10\na3\t10\na1\t7\nb1\t007.0\na1\t7\nb2\t-2\na2\t\na2\t\n" }
-  })
-}
-
-// The one node has room for two records, so a header that took any would get a sort refused.
-table Pair        | options: Str              | first: Str | second: Str           | output: Str {
-  unfinished_line | ""                        | "b"        | "a"                   | "a\nb\n"
-  no_header       | ""                        | "id\n"     | "id\n"                | "id\nid\n"
-  both_empty      | "--header"                | ""         | ""                    | ""
-  one_header      | "--header"                | "id\nb\na" | ""                    | "id\na\nb\n"
-  late_header     | "--header --key id"       | ""         | "id\nb\na\n"          | "id\na\nb\n"
-  bare_header     | "--header --key id"       | "id"       | "id\nb\na\n"          | "id\na\nb\n"
-  two_headers     | "--header --key n:number" | "n\n10\n"  | "n\n9\n"              | "n\n9\n10\n"
-  from_windows    | "--header"                | "id\nb\n"  | "\u{feff}id\r\na\r\n" | "id\na\r\nb\n"
-  blank_header    | "--header"                | "\nb\n"    | "\na\n"               | "\na\nb\n"
-  further_down    | "--header"                | "id\nid\n" | "id\nid\n"            | "id\nid\nid\n"
-}
-
-test "lines never run together, and no file's header is sorted" with scenarios {
-  pair = each(Pair.all)
-  with_tool([("a", pair.first), ("b", pair.second)], () => {
-    expect run_command("a b --nodes 3 --show records {pair.options}", input: "unread\n")
-      == CommandResult { stdout: pair.output }
-  })
-}
-
-test "each file may begin with a byte order mark" with scenarios {
-  with_tool([("a.tsv", "\u{feff}a\nc\n"), ("b.tsv", "\u{feff}b\nd\n")], () => {
-    expect run_command("a.tsv b.tsv --nodes 4,3 --show records")
-      == CommandResult { stdout: "\u{feff}a\n\u{feff}b\nc\nd\n" }
-  })
-}
-
-test "files with mixed line ends are sorted as one table" with scenarios {
-  files: List<(Text, Text)> = [
-    ("mon.tsv", "\u{feff}id\tcity\r\n1\tRome\r\n2\tOslo\r\n3\t\r\n4\tRome"),
-    ("none.tsv", ""),
-    ("tue.tsv", "id\tcity\n5\tOslo\n6\n7\tRome\n"),
-  ]
-  options = "--nodes 4,4,4 --cut-off 2@10..90 --header --key city --show records"
-  with_tool(files, () => {
-    expect run_command("mon.tsv none.tsv tue.tsv {options}") == CommandResult {
-      stdout: "\u{feff}id\tcity\r\n3\t\r\n6\n2\tOslo\r\n5\tOslo\n1\tRome\r\n4\tRome\n7\tRome\n",
-    }
-  })
-}
-
-test "headings name each file as it was given" with scenarios {
-  expected = """
-    piece 1: node 0, 3 records, from "fig" (late/tue.tsv line 2) to "kiwi" (late/tue.tsv line 3)
-      fig\tt2
-      kiwi\tm2
-      kiwi\tt3
-    piece 2: node 1, 3 records, from "pear" (mon.tsv line 1) to "pear" (late/tue.tsv line 1)
-      pear\tm1
-      pear\tm3
-      pear\tt1
-
-    node  capacity  peak  output  sent  received
-    0            5     4       3     2         2
-    1            4     3       3     2         2
-
-    messages  sent  lost  duplicated  undeliverable
-    batches     12     0           0              0
-    control     19     0           0              0
-
-    batches: 12 stored, 0 trimmed, 0 overflowed, 0 repeated, 0 outdated, 0 still in flight
-    records: 6 sorted, 4 sent, 2 passed within a node
-    finished in 8 ticks, after 1 plan
-
-    """
-
-  command = "mon.tsv none.tsv late/tue.tsv --nodes 5,4 --loss 0 --duplicates 0 --delay 1"
-  with_tool(days, () => {
-    expect run_command(command) == CommandResult { stdout: expected }
-  })
-}
-
-test "dividing points name their files" with scenarios {
-  expected = """
-    tick 1: node 0 announces plan 1: node 0 | "kiwi" (mon.tsv line 2) | node 1 | "pear" (mon.tsv line 3) | node 2
-    batches: 24 stored, 0 trimmed, 0 overflowed, 0 repeated, 0 outdated, 0 still in flight
-    records: 8 sorted, 5 sent, 3 passed within a node
-    finished in 8 ticks, after 1 plan
-
-    """
-
-  command =
-    "mon.tsv tue.tsv wed.tsv --nodes 4,4,4 --loss 0 --duplicates 0 --delay 1 --show timeline"
-  with_tool(days, () => {
-    expect run_command(command) == CommandResult { stdout: expected }
-  })
-}
-
-test "an empty file counts as one of two" with scenarios {
-  expected = """
-    piece 1: node 0, 3 records, from "fig" (tue.tsv line 2) to "pear" (tue.tsv line 1)
-
-    node  capacity  peak  output  sent  received
-    0            5     3       3     0         0
-
-    messages  sent  lost  duplicated  undeliverable
-    batches      3     0           0              0
-    control      0     0           0              0
-
-    batches: 3 stored, 0 trimmed, 0 overflowed, 0 repeated, 0 outdated, 0 still in flight
-    records: 3 sorted, 0 sent, 3 passed within a node
-    finished in 11 ticks, after 1 plan
-
-    """
-
-  command = "none.tsv tue.tsv --nodes 5 --show summary"
-  with_tool(days, () => {
-    expect run_command(command) == CommandResult { stdout: expected }
-  })
-}
-
-test "a name is shown as given, but can't break a line" with scenarios {
-  (name, shown) = each((`é "1" \.tsv`, `é "1" \.tsv`), ("a\n\u{1b}", `a\x0a\x1b`))
-  with_tool([(name, "x\n")], () => {
-    command = "'./{name}' '{name}' --nodes 3"
-    expect run_command(command).stdout.lines()[0]
-      == "piece 1: node 0, 2 records, from \"x\" (./{shown} line 1) to \"x\" ({shown} line 1)"
-    expect run_command("{command} --key 1:number")
-      == refusal(2, "./{shown} line 1: \"x\" isn't a number")
   })
 }
