@@ -12,6 +12,8 @@ pub const days: List<(Text, Text)> = [
   ("none.tsv", ""),
 ]
 
+pub const perfect_network = "--loss 0 --duplicates 0 --delay 1"
+
 // Each file is a name and a text. Unless others are given, there's just `fruit`, in a file "in".
 pub fn with_tool(files: [(Text, Text)] = [("in", fruit)], scene: fn()) {
   scenarios.run(main.main, autostart: false, () => {

@@ -1,7 +1,7 @@
 // What the command prints for one input: its pieces and timeline, then its keys, then its header.
-// Its other tests are in marks.tests, several_files.tests, refusals.tests and model.tests.
+// Its other tests are in faults, marks, several_files, refusals and model.tests.
 import server/scenarios { CommandResult, run_command }
-import ./commands { fruit, with_tool }
+import ./commands { fruit, perfect_network, with_tool }
 
 test "prints the pieces and the totals" with scenarios {
   expected = """
@@ -33,7 +33,7 @@ test "prints the pieces and the totals" with scenarios {
     """
 
   with_tool(() => {
-    command = "in --nodes 4,7,3 --loss 0 --duplicates 0 --delay 1"
+    command = "in --nodes 4,7,3 {perfect_network}"
     expect run_command(command) == CommandResult { stdout: expected }
     expect run_command("{command} --show summary").stdout.lines()
       == expected.lines().filter(line => not line.starts_with("  "))
@@ -66,10 +66,10 @@ test "the timeline shows each plan, and what led to it" with scenarios {
 
     """
 
-  network = "--loss 0 --duplicates 0 --delay 1"
   with_tool(() => {
-    expect run_command("in --nodes 4,7 --samples 0 --crash 0@0..70 {network} --show timeline")
-      == CommandResult { stdout: expected }
+    expect run_command(
+      "in --nodes 4,7 --samples 0 --crash 0@0..70 {perfect_network} --show timeline"
+    ) == CommandResult { stdout: expected }
   })
 }
 

@@ -1,6 +1,6 @@
 // Byte order marks and Windows line ends, which are printed but are no part of any key.
 import server/scenarios { CommandResult, run_command }
-import ./commands { with_tool }
+import ./commands { perfect_network, with_tool }
 
 test "a Windows line end is no part of a key" with scenarios {
   end = each("\n", "")
@@ -56,5 +56,33 @@ test "files with mixed line ends are sorted as one table" with scenarios {
     expect run_command("mon.tsv none.tsv tue.tsv {options}") == CommandResult {
       stdout: "\u{feff}id\tcity\r\n3\t\r\n6\n2\tOslo\r\n5\tOslo\n1\tRome\r\n4\tRome\n7\tRome\n",
     }
+  })
+}
+
+test "a marked header names the keys, and a carriage return inside a key is shown" with scenarios {
+  expected = """
+    header: \u{feff}id\tcity\r
+    piece 1: node 0, 3 records, from "10", "Rome" (line 3) to "-1", "Be�rn" (line 4)
+      10\tRome\r
+      \u{feff}2\tOs\rlo\r
+      -1\tBe\rrn\r
+
+    node  capacity  peak  output  sent  received
+    0            4     3       3     0         0
+
+    messages  sent  lost  duplicated  undeliverable
+    batches      3     0           0              0
+    control      0     0           0              0
+
+    batches: 3 stored, 0 trimmed, 0 overflowed, 0 repeated, 0 outdated, 0 still in flight
+    records: 3 sorted, 0 sent, 3 passed within a node
+    finished in 5 ticks, after 1 plan
+
+    """
+
+  input = "\u{feff}id\tcity\r\n\u{feff}2\tOs\rlo\r\n10\tRome\r\n-1\tBe\rrn\r\n"
+  command = "--nodes 4 --header --key id:number:desc --key city {perfect_network}"
+  with_tool(() => {
+    expect run_command(command, input: input) == CommandResult { stdout: expected }
   })
 }

@@ -156,6 +156,8 @@ test "a sort that can't finish gives no pieces" with scenarios {
     expect run_command("in --nodes 8,8 --crash 1@30") == lack_of_room(records: 8, room: 7)
     expect run_command("--nodes 3", input: "k\n".repeat(400)) == lack_of_room(records: 400, room: 2)
     expect run_command("in --nodes 99 --crash 0@3") == refusal(1, "no node survives")
+    expect run_command("--nodes 9,9 --crash 0@0 --cut-off 1@3", input: "b\na\n")
+      == refusal(1, "no node survives")
   })
 }
 

@@ -1,6 +1,6 @@
 // Several files, which are sorted as one input and named wherever a line is.
 import server/scenarios { CommandResult, run_command }
-import ./commands { days, refusal, with_tool }
+import ./commands { days, perfect_network, refusal, with_tool }
 
 test "records that tie come out in the order of their files as given" with scenarios {
   with_tool(days, () => {
@@ -65,7 +65,7 @@ test "headings name each file as it was given" with scenarios {
 
     """
 
-  command = "mon.tsv none.tsv late/tue.tsv --nodes 5,4 --loss 0 --duplicates 0 --delay 1"
+  command = "mon.tsv none.tsv late/tue.tsv --nodes 5,4 {perfect_network}"
   with_tool(days, () => {
     expect run_command(command) == CommandResult { stdout: expected }
   })
@@ -80,8 +80,7 @@ test "dividing points name their files" with scenarios {
 
     """
 
-  command =
-    "mon.tsv tue.tsv wed.tsv --nodes 4,4,4 --loss 0 --duplicates 0 --delay 1 --show timeline"
+  command = "mon.tsv tue.tsv wed.tsv --nodes 4,4,4 {perfect_network} --show timeline"
   with_tool(days, () => {
     expect run_command(command) == CommandResult { stdout: expected }
   })
@@ -111,7 +110,7 @@ test "an empty file counts as one of two" with scenarios {
 }
 
 test "a name is shown as given, but can't break a line" with scenarios {
-  (name, shown) = each((`é "1" \.tsv`, `é "1" \.tsv`), ("a\n\u{1b}", `a\x0a\x1b`))
+  (name, shown) = each((`é "1" \.tsv`, `é "1" \.tsv`), ("a\tb", "a\tb"), ("a\n\u{1b}", `a\x0a\x1b`))
   with_tool([(name, "x\n")], () => {
     command = "'./{name}' '{name}' --nodes 3"
     expect run_command(command).stdout.lines()[0]
