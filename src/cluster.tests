@@ -324,7 +324,8 @@ fn expect_no_harm_to_others(node_count: Size, cut_off: Outage, seed: Int) {
   outcome = sort_with_cut_off(node_count, cut_off, seed)
 
   // Of two nodes, either may finish the whole sort alone, before they can share a plan again.
-  ended_alone = outcome.timeline.last()?.action is some(:announced(plan)) and plan.readers.size == 1
+  ended_alone =
+    outcome.timeline.last()?.action is some(:announced(plan)) and not plan.version.is_shared
   if node_count == 2 and ended_alone { return }
 
   for id in 0..node_count {

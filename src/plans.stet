@@ -1,13 +1,14 @@
 // The plan that says who owns and who reads what, and how the leader revises it.
 import ./coverage { contents_of, count_in }
+import ./cut_offs
 import ./dividing { NodeId, Piece, Sample, intervals_of }
 import ./holdings { Holding }
 import ./input { Input }
 import ./intervals { Interval, Point, are_apart, are_in_order }
 
-// A node follows any plan with a higher version than its own. A plan that several nodes share is
-// above any that a node made alone, since that node may have been cut off. Two leaders may pick the
-// same number, and so may one leader before and after a crash, so the last fields tell those apart.
+// A node follows any plan with a higher version than its own. cut_offs.stet says why `is_shared`
+// comes first. Two leaders may pick the same number, and so may one leader before and after a
+// crash, so the last fields tell those apart.
 pub data Version { is_shared: Bool, number: Size, author: NodeId, made_at: Size }
 
 Version is Ordered
@@ -82,6 +83,11 @@ pub spec fn are_consistent(statuses: [Status]) -> Bool {
   }
 }
 
+// True if the nodes all follow the same plan.
+spec fn do_agree(statuses: [Status]) -> Bool {
+  statuses.all(status => status.version == statuses[0].version)
+}
+
 // The runs are dealt to the nodes in turn, and an absent node's are dealt again among the readers.
 pub fn reader_of(run: Size, readers: [NodeId], node_count: Size) -> NodeId {
   require not readers.is_empty(), node_count > 0
@@ -106,8 +112,7 @@ fn Status.spare_room(self, sample: Sample) -> Size {
 }
 
 fn pieces_held(statuses: [Status]) -> List<Piece> {
-  spec do_agree = statuses.all(status => status.version == statuses[0].version)
-  claim if do_agree and are_consistent(statuses) { are_apart(intervals_of(result)) }
+  claim if do_agree(statuses) and are_consistent(statuses) { are_apart(intervals_of(result)) }
   claim every source: Input {
     count_in(result, source) == statuses.sum(
       status => status.holdings.sum(holding => source.sorted_in(holding.interval).size)
@@ -116,7 +121,7 @@ fn pieces_held(statuses: [Status]) -> List<Piece> {
 
   var held = List<Piece>()
   for done, status in statuses {
-    invariant if do_agree and are_consistent(statuses) {
+    invariant if do_agree(statuses) and are_consistent(statuses) {
       are_apart(intervals_of(held)) and every later in done..statuses.size {
         every holding in statuses[later].holdings {
           every piece in held { piece.interval.is_apart_from(holding.interval) }
@@ -165,23 +170,72 @@ fn fill_gaps(held: [Piece], sample: Sample, take spare: List<Size>) -> List<Piec
   added
 }
 
-// True if the plan's author made it alone while another of these nodes was running, so that it only
-// got everything because the two were out of touch.
-fn was_made_apart(version: Version, statuses: [Status]) -> Bool {
-  not version.is_shared
-    and statuses.any(
-      status => status.node != version.author and status.started_at <= version.made_at
-    )
+// Returns the pieces in order, once they're all complete and have every record between them.
+fn finished_pieces(job: Job, statuses: [Status]) -> List<Piece>? {
+  spec is_sound = do_agree(statuses) and are_consistent(statuses)
+  claim if is_sound and result is some(pieces) { are_in_order(intervals_of(pieces)) }
+  claim every source: Input {
+    if is_sound
+        and result is some(pieces)
+        and statuses.all(status => status.counts_truly(source))
+        and job.record_count == source.contents().size {
+      contents_of(pieces, source) == source.contents().sorted()
+    }
+  }
+
+  is_complete = statuses.all(status => status.is_complete())
+  count = statuses.sum(status => status.holdings.sum(holding => holding.count))
+  if not is_complete or count != job.record_count { return none }
+
+  held = in_order(pieces_held(statuses))
+  prove every source: Input {
+    if is_sound
+        and statuses.all(status => status.counts_truly(source))
+        and count == source.contents().size {
+      contents_of(held, source) == source.contents().sorted()
+    }
+  } by {
+    prove every status in statuses {
+      status.holdings.sum(holding => holding.count)
+        == status.holdings.sum(holding => source.sorted_in(holding.interval).size)
+    }
+
+    prove count_in(held, source) == count_in(pieces_held(statuses), source)
+    prove count_in(held, source) == count
+    coverage.full_count_leaves_nothing_out(held, source)
+  }
+
+  held
+}
+
+// Keeps what these nodes hold, and divides the rest among those that have room. So the first plan,
+// an overflow and a crash need no code of their own. It waits if that would change nothing.
+fn replan(job: Job, current: Plan?, statuses: [Status], leader: NodeId, now: Size) -> Decision {
+  sample = current?.sample else Sample(statuses.flat_map(status => status.sample), job.record_count)
+  var spare = List.filled(job.node_count, Size(0))
+  for status in statuses { spare[status.node] = status.spare_room(sample) }
+
+  held = in_order(pieces_held(statuses))
+  added = fill_gaps(held, sample, spare)
+  readers = statuses.map(status => status.node)
+  if added.is_empty() and current?.readers == readers { return :wait }
+
+  version = Version {
+    is_shared: cut_offs.is_shared_by(readers),
+    number: (current?.version.number else 0) + 1,
+    author: leader,
+    made_at: now,
+  }
+
+  :announce(Plan { version, pieces: in_order(held + added), readers, sample })
 }
 
 // Decides what to do about `current`, given the latest status of each node that seems to be alive.
-//
-// The first plan, an overflow and a crash are all the same case: some interval is held by no living
-// node, and it's divided among those that have room.
 pub fn review(job: Job, current: Plan?, statuses: [Status], leader: NodeId, now: Size) -> Decision {
   claim if result is :announce(plan) {
     plan.version.number > (current?.version.number else 0)
-      and (plan.version > (current?.version else no_version) or plan.readers.size <= 1)
+      and plan.version.is_shared == (plan.readers.size > 1)
+      and (plan.version > (current?.version else no_version) or not plan.version.is_shared)
       and plan.version.author == leader
       and plan.version.made_at == now
   }
@@ -209,53 +263,12 @@ pub fn review(job: Job, current: Plan?, statuses: [Status], leader: NodeId, now:
   // Holdings from different plans could overlap, so the leader waits until the nodes agree.
   if statuses.any(status => status.version != version) { return :wait }
 
-  held = in_order(pieces_held(statuses))
-  is_complete = statuses.all(status => status.holdings.all(holding => holding.is_complete()))
-  count = statuses.sum(status => status.holdings.sum(holding => holding.count))
-  if is_complete and count == job.record_count {
-    prove every source: Input {
-      if are_consistent(statuses)
-          and statuses.all(status => status.counts_truly(source))
-          and count == source.contents().size {
-        contents_of(held, source) == source.contents().sorted()
-      }
-    } by {
-      prove every status in statuses {
-        status.holdings.sum(holding => holding.count)
-          == status.holdings.sum(holding => source.sorted_in(holding.interval).size)
-      }
-
-      prove count_in(held, source) == count
-      coverage.full_count_leaves_nothing_out(held, source)
-    }
-
-    return :finish(held)
+  if finished_pieces(job, statuses) is some(pieces) { return :finish(pieces) }
+  if cut_offs.has_leader_missed_a_node(statuses) { return :wait }
+  if cut_offs.must_start_over(version, statuses) {
+    emptied = statuses.map(status => Status { ..status, holdings: [] })
+    return replan(job, current, emptied, leader, now)
   }
 
-  // If another node still hears one that the leader doesn't, the fault may be at the leader's end.
-  readers = statuses.map(status => status.node)
-  present = Set.of(readers)
-  if statuses.any(status => status.hears.any(node => not present.has(node))) { return :wait }
-
-  sample = current?.sample else Sample(statuses.flat_map(status => status.sample), job.record_count)
-  var spare = List.filled(job.node_count, Size(0))
-  starts_over = was_made_apart(version, statuses)
-  for status in statuses {
-    spare[status.node] = if starts_over { status.room } else { status.spare_room(sample) }
-  }
-
-  kept = if starts_over { [] } else { held[..] }
-  added = fill_gaps(kept, sample, spare)
-  if added.is_empty() and current?.readers == readers { return :wait }
-  :announce(Plan {
-    version: Version {
-      is_shared: readers.size > 1,
-      number: version.number + 1,
-      author: leader,
-      made_at: now,
-    },
-    pieces: in_order(kept + added),
-    readers,
-    sample,
-  })
+  replan(job, current, statuses, leader, now)
 }
