@@ -19,19 +19,15 @@ pub type Event = announced(Frozen<Plan>) | received(Receipt) | finished(List<Pie
 
 pub data Outbox { messages: List<(NodeId, Message)> = [], events: List<Event> = [] }
 
-spec fn Message.is_true_to(self, source: Input) -> Bool {
-  if self is :batch(batch) { batch.is_true_to(source) } else { true }
-}
-
-spec fn Outbox.is_true_to(self, source: Input) -> Bool {
-  every sent in @messages { sent.1.is_true_to(source) }
+spec fn Message.is_batch_from(self, source: Input) -> Bool {
+  self is :batch(batch) and batch.is_true_to(source) and batch.records.size <= source.run_size
 }
 
 pub spec fn Message.agrees_with(self, past: History, source: Input) -> Bool {
   match self {
     :status(status) => past.allows_status(status.value, source)
     :plan(plan) => past.allows_plan(plan.value)
-    :batch(batch) => batch.is_true_to(source) and batch.records.size <= source.run_size
+    :batch(_) => @is_batch_from(source)
   }
 }
 
@@ -46,6 +42,13 @@ pub spec fn Event.is_right_for(self, source: Input) -> Bool {
 pub spec fn Outbox.agrees_with(self, past: History, source: Input) -> Bool {
   (every sent in @messages { sent.1.agrees_with(past, source) })
     and every event in @events { event.is_right_for(source) }
+}
+
+// True if each batch that has been added since `earlier` was cut from the input.
+spec fn Outbox.adds_no_false_batch(self, earlier: Outbox, source: Input) -> Bool {
+  every sent in @messages {
+    sent.1 is not :batch(_) or earlier.messages.has(sent) or sent.1.is_batch_from(source)
+  }
 }
 
 // The longest that a message can take, in ticks.
@@ -162,8 +165,6 @@ fn Node.version(self) -> Version { @plan?.version else plans.no_version }
 
 pub fn Node.on_tick(edit self, now: Size, source: Input, edit outbox: Outbox) {
   proved require @storage.has_space_for(source.run_size)
-  claim if (old @storage).is_true_to(source) { @storage.is_true_to(source) }
-  claim if (old outbox).is_true_to(source) { outbox.is_true_to(source) }
   claim @kept_or_made(old @plan, now)
   claim every past: History {
     if (old self).agrees_with(past, source)
@@ -172,6 +173,11 @@ pub fn Node.on_tick(edit self, now: Size, source: Input, edit outbox: Outbox) {
       @agrees_with(past, source) and outbox.agrees_with(past, source)
     }
   }
+
+  // That assumes a node that agrees with the past. These add that no status or plan, however stale
+  // or wrong, can spoil the records that it holds or sends.
+  claim if (old @storage).is_true_to(source) { @storage.is_true_to(source) }
+  claim outbox.adds_no_false_batch(old outbox, source)
 
   if now % @config.heartbeat() == 0 {
     @send_status(now, edit outbox)
@@ -183,13 +189,6 @@ pub fn Node.on_tick(edit self, now: Size, source: Input, edit outbox: Outbox) {
 
 pub fn Node.on_message(edit self, now: Size, message: Message, source: Input, edit outbox: Outbox) {
   proved require if message is :batch(batch) { @storage.has_space_for(batch.records.size) }
-
-  // No status or plan, however stale or wrong, can spoil what a node holds.
-  claim if (old @storage).is_true_to(source) and message.is_true_to(source) {
-    @storage.is_true_to(source)
-  }
-
-  claim if (old outbox).is_true_to(source) { outbox.is_true_to(source) }
   claim every past: History {
     if (old self).agrees_with(past, source)
         and (old outbox).agrees_with(past, source)
@@ -197,6 +196,11 @@ pub fn Node.on_message(edit self, now: Size, message: Message, source: Input, ed
       @agrees_with(past, source) and outbox.agrees_with(past, source)
     }
   }
+
+  // As on a tick, these add that no status or plan can spoil any records. Only a false batch could.
+  spec is_false_batch = message is :batch(batch) and not batch.is_true_to(source)
+  claim if (old @storage).is_true_to(source) and not is_false_batch { @storage.is_true_to(source) }
+  claim outbox.adds_no_false_batch(old outbox, source)
 
   match message {
     :status(status) => @hear(now, status, edit outbox)
@@ -343,13 +347,9 @@ fn Node.follow(edit self, plan: Frozen<Plan>, source: Input) {
 fn Node.send_batches(edit self, now: Size, source: Input, edit outbox: Outbox) {
   proved require @storage.has_space_for(source.run_size)
   claim @storage.holdings == old @storage.holdings
-  claim if (old outbox).is_true_to(source) { outbox.is_true_to(source) }
   claim outbox.events == old outbox.events
   claim every sent in outbox.messages {
-    (old outbox.messages).has(sent)
-      or (sent.1 is :batch(batch)
-        and batch.is_true_to(source)
-        and batch.records.size <= source.run_size)
+    (old outbox.messages).has(sent) or sent.1.is_batch_from(source)
   }
 
   if not (@next_reading is some(tick) and tick <= now) { return }
@@ -357,10 +357,7 @@ fn Node.send_batches(edit self, now: Size, source: Input, edit outbox: Outbox) {
   var runs_read = 0
   for _ in 0..@duties.size {
     invariant every sent in outbox.messages {
-      (old outbox.messages).has(sent)
-        or (sent.1 is :batch(batch)
-          and batch.is_true_to(source)
-          and batch.records.size <= source.run_size)
+      (old outbox.messages).has(sent) or sent.1.is_batch_from(source)
     }
 
     if runs_read == @config.runs_per_tick { return }
