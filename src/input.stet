@@ -1,7 +1,7 @@
 // The shared store that holds the input. Nodes read it a run at a time, and cut runs into batches.
 import random
 import ./intervals { Interval, Point }
-import ./records { Record }
+import ./records { Record, is_numbered }
 
 pub type RunSize = Int where it >= 1
 
@@ -18,11 +18,6 @@ pub type Run { pub readonly number: Size, pub readonly records: List<Record> }
 pub data Batch { run: Size, interval: Interval, records: List<Record> }
 
 pub spec fn Input.run_of(self, record: Record) -> Int { record.rank.position / @run_size }
-
-// True if each record knows its own position, as those from `records.parse` do.
-pub spec fn is_numbered(list: [Record]) -> Bool {
-  every position, record in list { record.rank.position == position }
-}
 
 // The records in their original order, for claims to read.
 pub spec fn Input.contents(self) -> [Record] { @records }

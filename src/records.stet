@@ -50,6 +50,11 @@ pub spec fn lines_of(text: [u8]) -> [List<u8>] {
   (if text.last() == '\n' { text[..text.size - 1] } else { text }).parts('\n')
 }
 
+// True if each record knows its own position, as those from `parse` do.
+pub spec fn is_numbered(list: [Record]) -> Bool {
+  every position, record in list { record.rank.position == position }
+}
+
 pub spec fn are_ranked_by(list: [Record], sort_keys: [SortKey]) -> Bool {
   every record in list {
     accepts(sort_keys, record.spelling())
@@ -95,12 +100,6 @@ pub fn parse(
   records
 }
 
-// Sorting by rank is sorting by key, with equal keys in their original order.
-pub proof fn order_is_stable(a: Record, b: Record) {
-  claim if a.rank.key < b.rank.key { a < b }
-  claim if a.rank.key == b.rank.key and a.rank.position < b.rank.position { a < b }
-}
-
 // True if `output` has each of the records once, in the order that the keys give to their lines,
 // and with ties in their original order.
 pub spec fn is_sorting_of(output: [Record], input: [Record], sort_keys: [SortKey]) -> Bool {
@@ -114,8 +113,7 @@ pub spec fn is_sorting_of(output: [Record], input: [Record], sort_keys: [SortKey
 }
 
 pub proof fn sorting_follows_the_keys(input: [Record], sort_keys: [SortKey]) {
-  require are_ranked_by(input, sort_keys)
-  require every position, record in input { record.rank.position == position }
+  require are_ranked_by(input, sort_keys), is_numbered(input)
   claim is_sorting_of(input.sorted(), input, sort_keys)
 
   prove every a in input {

@@ -1,9 +1,8 @@
 // The input as a table: its header, if it has one, and its records.
 import ./choices { Choice }
-import ./input { is_numbered }
 import ./keys { SortKey }
 import ./ordering { accepts, bare }
-import ./records { Record, are_ranked_by, lines_of }
+import ./records { Record, are_ranked_by, is_numbered, lines_of }
 
 // A file, or standard input. It has a name only if it's one of several.
 pub data File { name: Text? = none, text: Text }
