@@ -39,10 +39,7 @@ pub fn parse(written: Str, expects_header: Bool) -> Choice {
   }
 }
 
-// Leaves just the names, and the tabs between them.
-pub fn bare_header(header: Str) -> Str { header.trim_prefix("\u{feff}").trim_suffix("\r") }
-
-fn names_in(header: Str) -> List<Str> { bare_header(header).split('\t').list() }
+fn names_in(header: Str) -> List<[u8]> { keys.bare_line(header).split('\t').list() }
 
 fn Column.find(self, header: Str?) -> Size {
   match self {
@@ -52,8 +49,8 @@ fn Column.find(self, header: Str?) -> Size {
     }
     :named(wanted) => {
       names = names_in(header else fail Mistake.no_header)
-      if names.count(name => name.bytes == wanted) > 1 { fail Mistake.repeated_name }
-      names.find_where(name => name.bytes == wanted) else fail Mistake.unknown_name
+      if names.count(name => name == wanted) > 1 { fail Mistake.repeated_name }
+      names.find_where(name => name == wanted) else fail Mistake.unknown_name
     }
   }
 }

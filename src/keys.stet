@@ -3,7 +3,7 @@
 import ./codes
 import ./magnitudes { magnitude_of, sign_of }
 import ./numbers { Number }
-import ./ordering { accepts, cell, comes_first, is_valid, puts_first }
+import ./ordering { accepts, bare, cell, comes_first, is_valid, puts_first }
 
 // Here the columns are counted from 0.
 pub data SortKey { column: Size, is_number: Bool = false, is_descending: Bool = false }
@@ -12,14 +12,20 @@ pub data NotANumber { text: Text }
 
 pub const first_column: List<SortKey> = [SortKey { column: 0 }]
 
-// Returns this key as `line` has it. A column that the line doesn't reach is empty. A byte order
-// mark that begins the line is no part of any key, and nor is a carriage return that ends it.
+// Returns a line's columns and the tabs between them. A byte order mark that begins the line is no
+// part of any key or name, and nor is a carriage return that ends it.
+pub fn bare_line(line: [u8]) -> [u8] {
+  claim result == bare(line)
+
+  unmarked = line.strip_prefix("\u{feff}") else line
+  unmarked.strip_suffix("\r") else unmarked
+}
+
+// Returns this key as `line` has it. A column that the line doesn't reach is empty.
 pub fn SortKey.text_in(self, line: [u8]) -> [u8] {
   claim result == cell(self, line)
 
-  unmarked = line.strip_prefix("\u{feff}") else line
-  columns = unmarked.strip_suffix("\r") else unmarked
-  columns.split('\t').get(@column) else []
+  bare_line(line).split('\t').get(@column) else []
 }
 
 // A number's code starts with one of these. Descending numbers are written as their negatives.

@@ -48,7 +48,7 @@ fn File.first_line(self) -> Str {
 fn File.begins_otherwise(self, header: Str) -> Bool {
   claim result == not @fits(header)
 
-  not @text.is_empty() and choices.bare_header(@first_line()) != choices.bare_header(header)
+  not @text.is_empty() and keys.bare_line(@first_line()) != keys.bare_line(header)
 }
 
 fn top_of(files: [File], file: Size) -> Place {
