@@ -82,53 +82,11 @@ fn find_header(files: [File]) -> Str? {
 }
 
 // Returns how many lines the header takes in this file, and the lines that are left.
-fn File.split_header(self, header: Str?) -> (Size, Str) {
-  claim result.0 == @header_lines(header) and lines_of(result.1) == @rows(header)
+fn File.split_header(self, has_header: Bool) -> (Size, Str) {
+  claim result.0 == @header_lines(has_header) and lines_of(result.1) == @rows(has_header)
 
-  if header is none or @text.is_empty() { return (0, @text) }
+  if not has_header or @text.is_empty() { return (0, @text) }
   (1, @text.cut('\n').1 else "")
-}
-
-// True if the file's first line has the header's names, or if it has no bytes at all.
-spec fn File.fits(self, header: [u8]) -> Bool {
-  first = lines_of(@text).first() else return true
-  bare(first) == bare(header)
-}
-
-spec fn File.header_lines(self, header: Str?) -> Int {
-  if header is none or lines_of(@text).size == 0 { 0 } else { 1 }
-}
-
-spec fn File.rows(self, header: Str?) -> [List<u8>] { lines_of(@text)[@header_lines(header)..] }
-
-// The lines that are records, in the order of their files.
-spec fn rows_of(files: [File], header: Str?) -> [List<u8>] {
-  files.flat_map(file => file.rows(header))
-}
-
-// True if this is where the record at `position` came from: all of the earlier files' records
-// come before it, and so do those on the lines above it.
-spec fn Place.is_of(self, position: Int, files: [File], header: Str?) -> Bool {
-  file = files.get(@file) else return false
-  @name == file.name
-    and file.header_lines(header) < @line_number <= lines_of(file.text).size
-    and position
-      == rows_of(files[..@file], header).size + @line_number - file.header_lines(header) - 1
-}
-
-// True if someone who opens the file of that name finds `line` there.
-spec fn Place.leads_to(self, line: [u8], files: [File]) -> Bool {
-  file = files.get(@file) else return false
-  @name == file.name and lines_of(file.text).get(@line_number - 1) == line
-}
-
-spec fn Place.is_top_line(self, files: [File]) -> Bool {
-  file = files.get(@file) else return false
-  @name == file.name and @line_number == 1
-}
-
-spec fn Place.is_before(self, other: Place) -> Bool {
-  @file < other.file or (@file == other.file and @line_number < other.line_number)
 }
 
 // Reads the files as one table. With no keys chosen, it's sorted by its first column.
@@ -154,7 +112,8 @@ pub fn parse(files: [File], expects_header: Bool, chosen: [Choice]) -> Table {
     == (expects_header and lines.size > 0 and any file in files { not file.fits(lines[0]) })
 
   claim if succeeds {
-    result.records.map(record => record.spelling()) == rows_of(files, result.layout.header)
+    result.records.map(record => record.spelling())
+      == rows_of(files, result.layout.header is not none)
   }
 
   claim if succeeds {
@@ -172,7 +131,8 @@ pub fn parse(files: [File], expects_header: Bool, chosen: [Choice]) -> Table {
 }
 
 fn read_rows(files: [File], header: Str?, sort_keys: [SortKey]) -> Table {
-  spec rows = rows_of(files, header)
+  spec has_header = header is not none
+  spec rows = rows_of(files, has_header)
   claim if succeeds {
     result.layout.header == header
       and result.layout.sort_keys == sort_keys
@@ -184,7 +144,7 @@ fn read_rows(files: [File], header: Str?, sort_keys: [SortKey]) -> Table {
   // Each record's place leads to its very line, and not just to one that reads the same.
   claim if succeeds {
     every position, record in result.records {
-      result.layout.place_of(position).is_of(position, files, header)
+      result.layout.place_of(position).is_of(position, files, has_header)
         and result.layout.place_of(position).leads_to(record.spelling(), files)
     }
   }
@@ -202,83 +162,128 @@ fn read_rows(files: [File], header: Str?, sort_keys: [SortKey]) -> Table {
   claim succeeds == every row in rows { accepts(sort_keys, row) }
   claim if fails BadLine { place, .. } {
     rows.find_where(row => not accepts(sort_keys, row)) is some(position)
-      and place.is_of(position, files, header)
+      and place.is_of(position, files, has_header)
       and place.leads_to(rows[position], files)
   }
 
   var layout = Layout { header, sort_keys, origins: [] }, parsed = List<Record>()
   for index, file in files {
     invariant layout.header == header and layout.sort_keys == sort_keys
-    invariant layout.describes(files[..index], header)
-    invariant parsed.map(record => record.spelling()) == rows_of(files[..index], header)
+    invariant layout.describes(files[..index], has_header)
+    invariant parsed.map(record => record.spelling()) == rows_of(files[..index], has_header)
     invariant is_numbered(parsed) and are_ranked_by(parsed, sort_keys)
 
-    (header_lines, body) = file.split_header(header)
+    (header_lines, body) = file.split_header(header is not none)
     layout.origins.push(Origin { name: file.name, start: parsed.size, header_lines })
-    proof rows_around(files, header, index)
-    prove layout.describes(files[..index + 1], header)
+    proof rows_around(files, has_header, index)
+    prove layout.describes(files[..index + 1], has_header)
     parsed = records.parse(body, layout.sort_keys, parsed) catch bad {
       place = layout.place_of(bad.position)
-      proof place_is_found(layout, bad.position, files[..index + 1], header)
-      prove place.is_of(bad.position, files, header)
-      proof place_leads_to_its_row(place, bad.position, files, header)
+      proof place_is_found(layout, bad.position, files[..index + 1], has_header)
+      prove place.is_of(bad.position, files, has_header)
+      proof place_leads_to_its_row(place, bad.position, files, has_header)
       fail BadLine { place, text: bad.text }
     }
   }
 
   prove every position in 0..rows.size {
     if layout.place_of(position) returns place {
-      place.is_of(position, files, header) and place.leads_to(rows[position], files)
+      place.is_of(position, files, has_header) and place.leads_to(rows[position], files)
     }
   } by {
-    place_is_found(layout, position, files, header)
+    place_is_found(layout, position, files, has_header)
   }
 
-  proof places_are_in_order(files, header)
+  proof places_are_in_order(files, has_header)
   Table { layout, records: parsed }
 }
 
-// The rest of this file is only proof.
+// The rest of this file is only proof: first the terms that the claims use, and then the lemmas.
 
-spec fn Layout.describes(self, files: [File], header: Str?) -> Bool {
+// True if the file's first line has the header's names, or if it has no bytes at all.
+spec fn File.fits(self, header: [u8]) -> Bool {
+  first = lines_of(@text).first() else return true
+  bare(first) == bare(header)
+}
+
+spec fn File.header_lines(self, has_header: Bool) -> Int {
+  if not has_header or lines_of(@text).size == 0 { 0 } else { 1 }
+}
+
+spec fn File.rows(self, has_header: Bool) -> [List<u8>] {
+  lines_of(@text)[@header_lines(has_header)..]
+}
+
+// The lines that are records, in the order of their files.
+spec fn rows_of(files: [File], has_header: Bool) -> [List<u8>] {
+  files.flat_map(file => file.rows(has_header))
+}
+
+// True if this is where the record at `position` came from: all of the earlier files' records
+// come before it, and so do those on the lines above it.
+spec fn Place.is_of(self, position: Int, files: [File], has_header: Bool) -> Bool {
+  file = files.get(@file) else return false
+  @name == file.name
+    and file.header_lines(has_header) < @line_number <= lines_of(file.text).size
+    and position
+      == rows_of(files[..@file], has_header).size + @line_number - file.header_lines(has_header) - 1
+}
+
+// True if someone who opens the file of that name finds `line` there.
+spec fn Place.leads_to(self, line: [u8], files: [File]) -> Bool {
+  file = files.get(@file) else return false
+  @name == file.name and lines_of(file.text).get(@line_number - 1) == line
+}
+
+spec fn Place.is_top_line(self, files: [File]) -> Bool {
+  file = files.get(@file) else return false
+  @name == file.name and @line_number == 1
+}
+
+spec fn Place.is_before(self, other: Place) -> Bool {
+  @file < other.file or (@file == other.file and @line_number < other.line_number)
+}
+
+spec fn Layout.describes(self, files: [File], has_header: Bool) -> Bool {
   @origins.size == files.size and every index, origin in @origins {
     origin.name == files[index].name
-      and origin.start == rows_of(files[..index], header).size
-      and origin.header_lines == files[index].header_lines(header)
+      and origin.start == rows_of(files[..index], has_header).size
+      and origin.header_lines == files[index].header_lines(has_header)
   }
 }
 
-proof fn rows_around(files: [File], header: Str?, index: Int) {
+proof fn rows_around(files: [File], has_header: Bool, index: Int) {
   require 0 <= index < files.size
-  claim rows_of(files[..index + 1], header)
-    == rows_of(files[..index], header) + files[index].rows(header)
-  claim rows_of(files, header)
-    == rows_of(files[..index + 1], header) + rows_of(files[index + 1..], header)
+  claim rows_of(files[..index + 1], has_header)
+    == rows_of(files[..index], has_header) + files[index].rows(has_header)
+  claim rows_of(files, has_header)
+    == rows_of(files[..index + 1], has_header) + rows_of(files[index + 1..], has_header)
 }
 
-proof fn place_is_found(layout: Layout, position: Size, files: [File], header: Str?) {
-  require layout.describes(files, header), position < rows_of(files, header).size
+proof fn place_is_found(layout: Layout, position: Size, files: [File], has_header: Bool) {
+  require layout.describes(files, has_header), position < rows_of(files, has_header).size
   claim if layout.place_of(position) returns place {
-    place.is_of(position, files, header) and place.leads_to(rows_of(files, header)[position], files)
+    place.is_of(position, files, has_header)
+      and place.leads_to(rows_of(files, has_header)[position], files)
   }
 
   if layout.place_of(position) returns place {
-    rows_around(files, header, place.file)
-    place_leads_to_its_row(place, position, files, header)
+    rows_around(files, has_header, place.file)
+    place_leads_to_its_row(place, position, files, has_header)
   }
 }
 
-proof fn place_leads_to_its_row(place: Place, position: Int, files: [File], header: Str?) {
-  require place.is_of(position, files, header)
-  claim 0 <= position < rows_of(files, header).size
-  claim place.leads_to(rows_of(files, header)[position], files)
+proof fn place_leads_to_its_row(place: Place, position: Int, files: [File], has_header: Bool) {
+  require place.is_of(position, files, has_header)
+  claim 0 <= position < rows_of(files, has_header).size
+  claim place.leads_to(rows_of(files, has_header)[position], files)
 }
 
-proof fn places_are_in_order(files: [File], header: Str?) {
+proof fn places_are_in_order(files: [File], has_header: Bool) {
   claim every later in 0..files.size {
     every earlier in 0..later {
-      rows_of(files[..earlier], header).size + files[earlier].rows(header).size
-        <= rows_of(files[..later], header).size
+      rows_of(files[..earlier], has_header).size + files[earlier].rows(has_header).size
+        <= rows_of(files[..later], has_header).size
     }
   }
 }
