@@ -25,32 +25,29 @@ fn refuse_key(bad: BadKey) -> u8 {
   cli.report(cli.invalid("unevensort", "--key {quoted(bad.written)} {reason}"))
 }
 
-fn refuse_line(bad: BadLine) -> u8 {
-  place = system.unquoted_line(bad.place.text())
+fn refuse_line(bad: BadLine, file_count: Size) -> u8 {
+  place = system.unquoted_line(bad.place.text_among(file_count))
   io.report(2, "unevensort: {place}: {quoted(bad.text)} isn't a number")
 }
 
-fn refuse_header(bad: OtherHeader) -> u8 {
-  place = system.unquoted_line(bad.place.text())
-  expected = system.unquoted_line(bad.expected.text())
+fn refuse_header(bad: OtherHeader, file_count: Size) -> u8 {
+  place = system.unquoted_line(bad.place.text_among(file_count))
+  expected = system.unquoted_line(bad.expected.text_among(file_count))
   io.report(2, "unevensort: {place}: doesn't match the header at {expected}")
 }
 
 type NotUtf8 { name: Text }
 
-fn read_text(path: Path?, name: Str) -> Text {
-  io.reader_or_stdin(path).read_all().into_text() else fail NotUtf8 { name }
+fn read_file(path: Path?, name: Str) -> File {
+  text = io.reader_or_stdin(path).read_all().into_text() else fail NotUtf8 { name }
+  File { name, text }
 }
 
 fn read_input(given: [cli.File]) -> List<File> {
-  if given.is_empty() { return [File { text: read_text(none, "the input") }] }
+  if given.is_empty() { return [read_file(none, "the input")] }
 
-  given.map(file => {
-    // A name is escaped, so that it can't break a line or send controls to the terminal.
-    name = system.unquoted_line(file.text()).unquoted()
-    text = read_text(file.path(), name)
-    File { name: if given.size > 1 { name } else { none }, text }
-  })
+  // A name is escaped, so that it can't break a line or send controls to the terminal.
+  given.map(file => read_file(file.path(), system.unquoted_line(file.text()).unquoted()))
 }
 
 fn main() -> u8 {
@@ -81,9 +78,9 @@ fn main() -> u8 {
 
   parsed = tables.parse(files, chosen.header, wanted) catch e {
     return match e {
-      OtherHeader(bad) => refuse_header(bad)
+      OtherHeader(bad) => refuse_header(bad, files.size)
       BadKey(bad) => refuse_key(bad)
-      BadLine(bad) => refuse_line(bad)
+      BadLine(bad) => refuse_line(bad, files.size)
     }
   }
 

@@ -41,7 +41,8 @@ fn describe(record: Record, layout: Layout) -> Text {
     "\"{printf.replace_control_chars(key.text_in(line).utf8_lossy())}\""
   })
 
-  "{texts.join(", ")} ({layout.place_of(record.rank.position).text()})"
+  place = layout.place_of(record.rank.position)
+  "{texts.join(", ")} ({place.text_among(layout.origins.size)})"
 }
 
 // A dividing point is some record's rank, and only the record can say how its keys were written.

@@ -4,18 +4,19 @@ import ./keys { SortKey }
 import ./ordering { accepts, bare }
 import ./records { Record, are_ranked_by, is_numbered, lines_of }
 
-// A file, or standard input. It has a name only if it's one of several.
-pub data File { name: Text? = none, text: Text }
+// A file, or standard input.
+pub data File { name: Text, text: Text }
 
 // A line of the input. Files are counted from 0, and the lines of each from 1.
-pub data Place { file: Size, name: Text?, line_number: Size }
+pub data Place { file: Size, name: Text, line_number: Size }
 
-pub fn Place.text(self) -> Text {
-  if @name is some(name) { "{name} line {@line_number}" } else { "line {@line_number}" }
+// A place shows its file's name only if that's one of several.
+pub fn Place.text_among(self, file_count: Size) -> Text {
+  if file_count > 1 { "{@name} line {@line_number}" } else { "line {@line_number}" }
 }
 
 // `start` is the position of a file's first record, or where that would be if it has none.
-pub data Origin { name: Text? = none, start: Size = 0, header_lines: Size = 0 }
+pub data Origin { name: Text = "", start: Size = 0, header_lines: Size = 0 }
 
 // What the report has to know about a table, besides its records.
 pub data Layout {
