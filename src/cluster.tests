@@ -26,8 +26,19 @@ fn lines_of(shape: Shape, count: Size) -> List<Text> {
   lines
 }
 
-fn setup_of(capacities: Capacities, conditions: Conditions = rough) -> Setup {
-  Setup { capacities, sample_size: 100, conditions, seed: 1 }
+fn setup_of(
+  capacities: Capacities,
+  conditions: Conditions = rough,
+  crashes: [Outage] = [],
+  cut_offs: [Outage] = [],
+) -> Setup {
+  Setup {
+    capacities,
+    sample_size: 100,
+    conditions,
+    outages: Schedule { crashes, cut_offs },
+    seed: 1,
+  }
 }
 
 // Sorts the lines, and checks the spec's rules without the program's own idea of the order.
@@ -86,14 +97,14 @@ test "a node that can't hold a run sits out, and its room isn't counted" {
   node = each(0, 1, 2)
   var capacities = List.filled(3, Size(55))
   capacities[node] = each(1, 4)
-  setup = crashing(capacities, [Outage { node: each(0, 1, 2), from: 50, until: 120 }])
+  setup = setup_of(capacities, crashes: [Outage { node: each(0, 1, 2), from: 50, until: 120 }])
   outcome = checked_sort(lines_of(each(Shape.all), 100), 5, setup)
   expect outcome.totals.nodes[node] == NodeTotals { capacity: capacities[node] }
   expect checked_sort(lines_of(:flood, 101), 5, setup) fails :too_little_room(100)
 }
 
 test "a sort is refused when only a node that sits out is left" {
-  setup = crashing([200, 4], [Outage { node: 0, from: 20, until: none }])
+  setup = setup_of([200, 4], crashes: [Outage { node: 0, from: 20, until: none }])
   expect checked_sort(lines_of(:flood, 100), 5, setup) fails :too_little_room(0)
 }
 
@@ -109,13 +120,9 @@ test "a seed repeats its run" {
   expect checked_sort(lines, 5, setup) != checked_sort(lines, 5, Setup { ..setup, seed: 2 })
 }
 
-fn crashing(capacities: Capacities, crashes: [Outage]) -> Setup {
-  Setup { ..setup_of(capacities), outages: Schedule { crashes } }
-}
-
 test "a crashed receiver's interval is divided among the others" {
   node = each(0, 1, 2)  // Node 0 is the leader.
-  setup = crashing([420, 420, 420], [Outage { node, from: 60, until: none }])
+  setup = setup_of([420, 420, 420], crashes: [Outage { node, from: 60, until: none }])
   outcome = checked_sort(lines_of(each(Shape.all), 600), 2, setup)
   expect outcome.totals.nodes[node].records_received > 0 and outcome.held_by(node) == 0
   expect [0, 1, 2].all(id => id == node or outcome.held_by(id) > 250)
@@ -128,29 +135,25 @@ test "any node may crash at any tick, for good or for a while" {
   length: Size? = each(none, 1, 50)
   for from in 0..checked_sort(lines, 2, setup_of([22, 30, 22])).ticks {
     crash = Outage { node, from, until: length.map(ticks => from + ticks) }
-    _ = checked_sort(lines, 2, crashing([22, 30, 22], [crash]))
+    _ = checked_sort(lines, 2, setup_of([22, 30, 22], crashes: [crash]))
   }
 }
 
 test "the sort waits for a node whose room it needs, but not for one that's gone" {
   lines = lines_of(:shuffled, 150)
   crash = Outage { node: 1, from: 30, until: 900 }
-  expect checked_sort(lines, 2, crashing([100, 100], [crash])).ticks > 900
-  expect checked_sort(
-    lines,
-    2,
-    crashing([100, 100], [Outage { ..crash, until: none }]),
-  ) fails :too_little_room(98)
-  expect checked_sort(
-    [],
-    2,
-    crashing([100], [Outage { node: 0, from: 0, until: none }]),
-  ) fails :no_nodes_left
+  expect checked_sort(lines, 2, setup_of([100, 100], crashes: [crash])).ticks > 900
+
+  one_gone = setup_of([100, 100], crashes: [Outage { ..crash, until: none }])
+  expect checked_sort(lines, 2, one_gone) fails :too_little_room(98)
+
+  all_gone = setup_of([100], crashes: [Outage { node: 0, from: 0, until: none }])
+  expect checked_sort([], 2, all_gone) fails :no_nodes_left
 }
 
 test "two leaders with plans of their own come to agree" {
   cut_off = Outage { node: each(0, 1, 2), from: each(0, 20, 60), until: 300 }
-  setup = Setup { ..setup_of([120, 120, 120]), outages: Schedule { cut_offs: [cut_off] } }
+  setup = setup_of([120, 120, 120], cut_offs: [cut_off])
   expect checked_sort(lines_of(:shuffled, 300), 2, setup).totals.plans >= 3
 }
 
@@ -158,15 +161,15 @@ test "a node that's cut off, however late, has to be back before its piece is co
   lines = lines_of(:shuffled, 40)
   node = each(0, 1)
   for from in 0..checked_sort(lines, 2, setup_of([22, 22])).ticks {
-    outages = Schedule { cut_offs: [Outage { node, from, until: 300 }] }
-    expect checked_sort(lines, 2, Setup { ..setup_of([22, 22]), outages }).ticks > 300
+    setup = setup_of([22, 22], cut_offs: [Outage { node, from, until: 300 }])
+    expect checked_sort(lines, 2, setup).ticks > 300
   }
 }
 
 test "nothing gets to a node that's cut off, or from it" {
-  outages = Schedule { cut_offs: [Outage { node: each(0, 1), from: 0, until: none }] }
-  totals =
-    checked_sort(lines_of(:shuffled, 9), 1, Setup { ..setup_of([10, 10], perfect), outages }).totals
+  cut_off = Outage { node: each(0, 1), from: 0, until: none }
+  setup = setup_of([10, 10], perfect, cut_offs: [cut_off])
+  totals = checked_sort(lines_of(:shuffled, 9), 1, setup).totals
 
   // The two messages of the last tick are still on the way.
   expect totals.control.undeliverable == totals.control.sent - 2
@@ -224,8 +227,13 @@ fn printed_peaks(outcome: Outcome) -> List<Int> {
 
 test "the printed peak is the most that a node ever held, even before it crashed" {
   outage = Outage { node: each(0, 2), from: each(25, 60), until: each(none, 70, 300) }
-  outages = each(Schedule {}, Schedule { crashes: [outage] }, Schedule { cut_offs: [outage] })
-  setup = Setup { ..setup_of([150, 7, 400, 210]), sample_size: each(0, 100), outages }
+  capacities: Capacities = [150, 7, 400, 210]
+  failing = each(
+    setup_of(capacities),
+    setup_of(capacities, crashes: [outage]),
+    setup_of(capacities, cut_offs: [outage]),
+  )
+  setup = Setup { ..failing, sample_size: each(0, 100) }
   source = Input(records.parse(lines_of(:shuffled, 303).join("\n")), 7)
   expect printed_peaks(sort(source, setup)) == measured_peaks(source, setup)
 }
@@ -315,9 +323,8 @@ const usual = Conditions { loss: 5, duplication: 5, max_delay: 5 }
 
 // Sorts on equal nodes that could each hold everything, so that none is short of room.
 fn sort_with_cut_off(node_count: Size, cut_off: Outage, seed: Int) -> Outcome {
-  setup = setup_of(List.filled(node_count, Size(60 * node_count)), usual)
-  outages = Schedule { cut_offs: [cut_off] }
-  checked_sort(lines_of(:ascending, 50 * node_count), 1, Setup { ..setup, outages, seed })
+  setup = setup_of(List.filled(node_count, Size(60 * node_count)), usual, cut_offs: [cut_off])
+  checked_sort(lines_of(:ascending, 50 * node_count), 1, Setup { ..setup, seed })
 }
 
 fn expect_no_harm_to_others(node_count: Size, cut_off: Outage, seed: Int) {
@@ -384,8 +391,7 @@ test "a key is copied only a few times, however many nodes and messages there ar
 ) {
   crashes = if crash_at is some(from) { [Outage { node: 0, from, until: none }][..] } else { [] }
   setup = Setup {
-    ..crashing(List.filled(node_count, Size(60)), crashes),
-    conditions: perfect,
+    ..setup_of(List.filled(node_count, Size(60)), perfect, crashes: crashes),
     sample_size: sample_size + 1,
   }
 
