@@ -1,7 +1,7 @@
-import ./fixtures { rank, span }
+import ./fixtures { points, rank, span }
 import ./intervals { everything }
 
-fn sample_of(keys: Str) -> Sample { Sample(keys.char_list().map(key => rank("{key}")), 600) }
+fn sample_of(keys: Str) -> Sample { Sample(points(keys), 600) }
 
 test "the pieces are in proportion to the room" {
   expect sample_of("ecadb").divide(everything(), [100, 0, 300, 200]) == [

@@ -1,6 +1,4 @@
-import ./fixtures { keys_of, records_of, span }
-
-fn input_of(keys: Str) -> Input { Input(records_of(keys), 4) }
+import ./fixtures { input_of, keys_of, span }
 
 test "each run is sorted by itself, and the last may be short" {
   input = input_of("dbcazyxwmk")

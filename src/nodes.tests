@@ -1,26 +1,24 @@
 import ./dividing { Sample }
-import ./fixtures { keys_of, records_of, span }
+import ./fixtures { keys_of, span, two_runs }
 import ./holdings { Holding }
 import ./intervals { everything }
 
 // Node 0 reads the first run and node 1 the second.
-fn source() -> Input { Input(records_of("hfdbgeca"), 4) }
-
 fn node_of(id: NodeId) -> Node {
   job = Job { node_count: 2, record_count: 8 }
   config = Config { job, sample_size: 4, runs_per_tick: 1, max_delay: 2 }
-  Node(id, 12, config, source(), random.new(1), 0)
+  Node(id, 12, config, two_runs(), random.new(1), 0)
 }
 
 fn Node.tick(edit self, now: Size) -> Outbox {
   var outbox = Outbox {}
-  @on_tick(now, source(), edit outbox)
+  @on_tick(now, two_runs(), edit outbox)
   outbox
 }
 
 fn Node.deliver(edit self, now: Size, message: Message) -> Outbox {
   var outbox = Outbox {}
-  @on_message(now, message, source(), edit outbox)
+  @on_message(now, message, two_runs(), edit outbox)
   outbox
 }
 

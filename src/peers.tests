@@ -1,14 +1,7 @@
+import ./fixtures { blank_status }
+
 fn status(node: NodeId, sent_at: Size) -> Frozen<Status> {
-  Frozen.of(Status {
-    node,
-    started_at: 0,
-    sent_at,
-    hears: [],
-    version: plans.no_version,
-    room: 0,
-    holdings: [],
-    sample: [],
-  })
+  Frozen.of(Status { ..blank_status(node), sent_at })
 }
 
 test "a silent node leads until patience runs out" {

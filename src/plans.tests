@@ -1,17 +1,15 @@
-import ./fixtures { rank, span }
+import ./fixtures { blank_status, points, span }
 
 const job = Job { node_count: 3, record_count: 60 }
 const first = Version { is_shared: true, number: 1, author: 0, made_at: 5 }
 
-fn ranks(keys: Str) -> List<Point> { keys.char_list().map(key => rank("{key}")) }
-
 // By its sample, there are ten records before b, ten from b to c, and so on.
 fn first_plan() -> Plan {
-  Plan { version: first, pieces: [], readers: [0, 1, 2], sample: Sample(ranks("bcdef"), 60) }
+  Plan { version: first, pieces: [], readers: [0, 1, 2], sample: Sample(points("bcdef"), 60) }
 }
 
 fn status(node: NodeId, room: Size, holdings: [Progress]) -> Status {
-  Status { node, started_at: 0, sent_at: 9, hears: [], version: first, room, holdings, sample: [] }
+  Status { ..blank_status(node), sent_at: 9, version: first, room, holdings }
 }
 
 fn half_done(start: Str, end: Str, count: Size, has_overflowed: Bool = false) -> Progress {
@@ -44,7 +42,7 @@ fn revised(statuses: [Status]) -> Text { outline(review(job, first_plan(), statu
 
 test "the first plan pools the samples, and divides by room" {
   statuses = [(0, 20, "bf"), (1, 60, "ce"), (2, 40, "d")].map(((node, room, keys)) => {
-    Status { ..status(node, room, []), version: no_version, sample: ranks(keys) }
+    Status { ..status(node, room, []), version: no_version, sample: points(keys) }
   })
 
   expect outline(review(job, none, statuses, 0, 10)) == "plan 1 read by [0, 1, 2]: <0>b b<1>e e<2>"

@@ -1,12 +1,10 @@
-import ./fixtures { keys_of, rank, records_of, span }
+import ./fixtures { keys_of, rank, span, two_runs }
 import ./intervals { everything }
 
-fn source() -> Input { Input(records_of("hfdbgeca"), 4) }
-
 fn Storage.deliver(edit self, run: Size, interval: Interval) -> Receipt {
-  require source().run_size <= @capacity - @room
+  require two_runs().run_size <= @capacity - @room
 
-  @receive(source().read_run(run).batch_for(interval))
+  @receive(two_runs().read_run(run).batch_for(interval))
 }
 
 fn Storage.contents(self) -> List<Text> { @holdings.map(holding => keys_of(holding.records)) }
@@ -40,7 +38,7 @@ test "a holding that has to give up its whole interval is dropped" {
 
 test "the peak counts the run or the batch in hand" {
   var storage = owning([everything()], 8)
-  _ = storage.read_run(source(), 0)
+  _ = storage.read_run(two_runs(), 0)
   expect storage.peak == 4
   for run in [0, 1, 1] { _ = storage.deliver(run, everything()) }
   expect storage.kept() == 8 and storage.peak == 12
