@@ -8,49 +8,49 @@ pub data Piece { interval: Interval, owner: NodeId }
 
 pub spec fn intervals_of(pieces: [Piece]) -> [Interval] { pieces.map(piece => piece.interval) }
 
-// The ranks of some records. They cut the sorted order into stretches of about equal size.
-pub type Sample { ranks: List<Point>, record_count: Size }
-  claim every later, rank in @ranks {
-    every earlier in 0..later { @ranks[earlier] < rank }
+// Points at some of the records, which cut the sorted order into stretches of about equal size.
+pub type Sample { points: List<Point>, record_count: Size }
+  claim every later, point in @points {
+    every earlier in 0..later { @points[earlier] < point }
   }
 
-pub spec fn Sample.has(self, rank: Point) -> Bool { @ranks.has(rank) }
+pub spec fn Sample.has(self, point: Point) -> Bool { @points.has(point) }
 
-// How many stretches the sampled ranks cut `interval` into, whether or not their keys differ.
+// How many stretches the sampled points cut `interval` into, whether or not their keys differ.
 pub spec fn Sample.stretches_in(self, interval: Interval) -> Int {
-  1 + @ranks.count(rank => interval.start < rank and interval.ends_after(rank))
+  1 + @points.count(point => interval.start < point and interval.ends_after(point))
 }
 
 pub spec fn Sample.stretches_of(self, owner: Int, pieces: [Piece]) -> Int {
   pieces.sum(piece => if piece.owner == owner { @stretches_in(piece.interval) } else { 0 })
 }
 
-pub fn Sample.new(take ranks: List<Point>, record_count: Size) -> Sample {
-  claim every rank: Point { result.has(rank) == ranks.has(rank) }
+pub fn Sample.new(take points: List<Point>, record_count: Size) -> Sample {
+  claim every point: Point { result.has(point) == points.has(point) }
 
-  ranks.sort()
-  ranks.dedup()
-  Sample { ranks, record_count }
+  points.sort()
+  points.dedup()
+  Sample { points, record_count }
 }
 
-// Returns the ranks at which `interval` can be cut without leaving an empty side.
+// Returns the points at which `interval` can be cut without leaving an empty side.
 fn Sample.points_in(self, interval: Interval) -> [Point] {
-  claim result == @ranks.filter(rank => interval.start < rank and interval.ends_after(rank))
+  claim result == @points.filter(point => interval.start < point and interval.ends_after(point))
 
-  first = @ranks.partition_point(rank => rank <= interval.start)
-  end = first + @ranks[first..].partition_point(rank => interval.ends_after(rank))
+  first = @points.partition_point(point => point <= interval.start)
+  end = first + @points[first..].partition_point(point => interval.ends_after(point))
   proof input.stretch_is_filter(
-    @ranks,
+    @points,
     first,
     end,
-    rank => interval.start < rank and interval.ends_after(rank),
+    point => interval.start < point and interval.ends_after(point),
   )
-  @ranks[first..end]
+  @points[first..end]
 }
 
 // Estimates how many records `interval` has.
 pub fn Sample.estimate(self, interval: Interval) -> Size {
-  @record_count.mul_div(@points_in(interval).size + 1, @ranks.size + 1, :ceiling) else never
+  @record_count.mul_div(@points_in(interval).size + 1, @points.size + 1, :ceiling) else never
 }
 
 // True if moving a stretch from one node to another would never leave more room for that stretch.
@@ -128,12 +128,14 @@ proof fn stretches_between(
   }
 
   prove every n in 0..=points.size {
-    points[..n].count(rank => part.start < rank and part.ends_after(rank))
+    points[..n].count(point => part.start < point and part.ends_after(point))
       == min(max(n, first), after - 1) - first
   }
 
-  prove every rank in sample.ranks {
-    if part.start < rank and part.ends_after(rank) { whole.start < rank and whole.ends_after(rank) }
+  prove every point in sample.points {
+    if part.start < point and part.ends_after(point) {
+      whole.start < point and whole.ends_after(point)
+    }
   }
 }
 

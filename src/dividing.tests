@@ -1,4 +1,4 @@
-import ./fixtures { points, rank, span }
+import ./fixtures { point, points, span }
 import ./intervals { everything }
 
 fn sample_of(keys: Str) -> Sample { Sample(points(keys), 600) }
@@ -17,9 +17,9 @@ test "a gap with no sampled record goes whole to the node with the most room" {
 }
 
 test "a flood of one key is divided by position" {
-  flood = Sample([rank("k", 25), rank("k", 50), rank("k", 75)], 100)
+  flood = Sample([point("k", 25), point("k", 50), point("k", 75)], 100)
   expect flood.divide(everything(), [1, 3]).map(piece => piece.interval.end)
-    == [rank("k", 25), none]
+    == [point("k", 25), none]
 }
 
 test "an estimate goes by the sampled records in an interval" {
@@ -30,7 +30,7 @@ test "an estimate goes by the sampled records in an interval" {
 
 test "no piece is empty, or goes to a node with no room" (positions: List<u8>, room: List<Size>) {
   rooms = room + [1]
-  pieces = Sample(positions.map(position => rank("", position)), 999).divide(everything(), rooms)
+  pieces = Sample(positions.map(position => point("", position)), 999).divide(everything(), rooms)
   expect pieces.all(piece => not piece.interval.is_empty() and rooms[piece.owner] > 0)
 }
 

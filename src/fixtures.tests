@@ -19,17 +19,19 @@ pub fn input_of(keys: Str) -> Input { Input(records_of(keys), 4) }
 pub fn two_runs() -> Input { input_of("hfdbgeca") }
 
 pub fn keys_of(found: [Record]) -> Text {
-  found.map(record => record.rank.key.utf8_lossy()).join("")
+  found.map(record => record.rank.code.utf8_lossy()).join("")
 }
 
-pub fn rank(key: Str, position: Size = 0) -> Point { Frozen.of(Rank { key: key.bytes, position }) }
+pub fn point(key: Str, position: Size = 0) -> Point {
+  Frozen.of(Rank { code: key.bytes, position })
+}
 
 // Makes a point of each character.
-pub fn points(keys: Str) -> List<Point> { keys.char_list().map(key => rank("{key}")) }
+pub fn points(keys: Str) -> List<Point> { keys.char_list().map(key => point("{key}")) }
 
 // The interval of the keys from `start` up to `end`, or with no end if that's "".
 pub fn span(start: Str, end: Str) -> Interval {
-  Interval { start: rank(start), end: if end.is_empty() { none } else { rank(end) } }
+  Interval { start: point(start), end: if end.is_empty() { none } else { point(end) } }
 }
 
 // The status of a node that has just started, and has no plan and no room.

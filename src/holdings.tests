@@ -1,4 +1,4 @@
-import ./fixtures { input_of, keys_of, rank, span, two_runs }
+import ./fixtures { input_of, keys_of, point, span, two_runs }
 import ./intervals { everything }
 
 fn batch_of(source: Input, run: Size, interval: Interval = everything()) -> Batch {
@@ -31,7 +31,7 @@ test "an early overflow leaves room for the runs to come" {
   source = input_of("hfdbgecazaya")
   expect not holding.absorb(batch_of(source, 0), 6)
   expect holding.absorb(batch_of(source, 1), 6)
-  expect keys_of(holding.records) == "abc" and holding.interval.end == rank("d", 2)
+  expect keys_of(holding.records) == "abc" and holding.interval.end == point("d", 2)
   expect not holding.absorb(batch_of(source, 2), 6)
   expect keys_of(holding.records) == "aaabc"
 }
@@ -40,7 +40,7 @@ test "an overflow divides a flood of one key by position" {
   var holding = Holding(everything(), 1)
   expect holding.absorb(batch_of(input_of("kkkk"), 0), 2)
   expect holding.records.map(record => record.rank.position) == [0, 1]
-  expect holding.interval.end == rank("k", 2)
+  expect holding.interval.end == point("k", 2)
 }
 
 test "with no room, it keeps only the stretch before its first record" {

@@ -16,7 +16,7 @@ test "a batch has the run's records in an interval" {
 
 test "a sample has different records, from the given runs alone" (seed: Int, wanted: u8) {
   var rng = random.new(seed)
-  positions = input_of("dbcazyxwmk").sample([0, 2], wanted, edit rng).map(rank => rank.position)
+  positions = input_of("dbcazyxwmk").sample([0, 2], wanted, edit rng).map(point => point.position)
   expect positions.size == min(wanted, 6) and Set.of(positions).size == positions.size
   expect positions.all(position => position < 4 or position >= 8)
 }

@@ -8,7 +8,7 @@ pub type Point = Frozen<Rank>
 pub data Interval { start: Point, end: Point? }
 
 pub fn everything() -> Interval {
-  Interval { start: Frozen.of(Rank { key: [], position: 0 }), end: none }
+  Interval { start: Frozen.of(Rank { code: [], position: 0 }), end: none }
 }
 
 claim every rank: Rank { everything().has(rank) }

@@ -1,14 +1,14 @@
-import ./fixtures { rank, span }
+import ./fixtures { point, span }
 
 test "an interval has its start but not its end" {
-  expect span("b", "d").has(rank("b")) and span("b", "d").has(rank("c", 99))
-  expect not span("b", "d").has(rank("a", 99)) and not span("b", "d").has(rank("d"))
+  expect span("b", "d").has(point("b")) and span("b", "d").has(point("c", 99))
+  expect not span("b", "d").has(point("a", 99)) and not span("b", "d").has(point("d"))
   expect span("b", "b").is_empty() and not span("b", "").is_empty()
 }
 
 test "an interval can end among equal keys" {
-  interval = Interval { start: rank("a", 3), end: rank("a", 5) }
-  expect [2, 3, 4, 5].filter(position => interval.has(rank("a", position))) == [3, 4]
+  interval = Interval { start: point("a", 3), end: point("a", 5) }
+  expect [2, 3, 4, 5].filter(position => interval.has(point("a", position))) == [3, 4]
 }
 
 test "an interval covers itself and its parts" {

@@ -42,7 +42,7 @@ test "the leader announces a plan once it has every sample" {
   expect leader.tick(0).events.is_empty()
   _ = leader.deliver(1, other.status_at(0))
   expect leader.tick(2).events is [:announced(plan)]
-    and plan.pieces.map(piece => (piece.interval.start.key.utf8_lossy(), piece.owner))
+    and plan.pieces.map(piece => (piece.interval.start.code.utf8_lossy(), piece.owner))
       == [("", 0), ("e", 1)]
 }
 

@@ -65,6 +65,9 @@ pub fn Options.choices(self) -> List<Choice> {
   @key.map(written => choices.parse(written.text(), @header))
 }
 
+// What `--batch` and the messages about room call a batch, the code calls a run. A `Batch`, which
+// the totals count, is the part of a run that goes to one receiver.
+//
 // By default a run is about what a node reads in one tick. Each node has to set that much aside, so
 // it's halved for as long as that would leave too little room for an input that could fit.
 pub fn Options.run_size(self, record_count: Size) -> RunSize {

@@ -31,8 +31,8 @@ fn outline(decision: Decision) -> Text {
 
   var text = copy word
   for piece in pieces {
-    end = piece.interval.end?.key.utf8_lossy() else ""
-    text.add(" {piece.interval.start.key.utf8_lossy()}<{piece.owner}>{end}")
+    end = piece.interval.end?.code.utf8_lossy() else ""
+    text.add(" {piece.interval.start.code.utf8_lossy()}<{piece.owner}>{end}")
   }
 
   text

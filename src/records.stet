@@ -4,41 +4,40 @@ import ./ordering { accepts, comes_first }
 
 // Where a record belongs in the output. The position in the input settles ties, so no two records
 // have the same rank. That keeps equal keys in their original order, and lets a dividing point fall
-// in the middle of a flood of them. `key` is the code for all of the record's keys.
-pub data Rank { key: List<u8>, position: Size }
+// in the middle of a flood of them. `code` stands for all of the record's keys (keys.stet).
+pub data Rank { code: List<u8>, position: Size }
 
 Rank is Ordered
 
-// This is `<`, except that it reads the two keys just once, and they can be long.
+// This is `<`, except that it reads the two codes just once, and they can be long.
 pub fn Rank.is_below(self, other: Rank) -> Bool {
   claim result == (self < other)
 
-  if @position < other.position { not other.key.less(@key) } else { @key.less(other.key) }
+  if @position < other.position { not other.code.less(@code) } else { @code.less(other.code) }
 }
 
-// One line of the input. If the line starts with its key's code, as an unmarked one does by
-// default, `rest` is just what follows, so that a long key isn't kept twice. Otherwise it's the
-// whole line.
-pub data Record { rank: Rank, starts_with_key: Bool, rest: List<u8> }
+// One line of the input. If the line starts with its code, as an unmarked one does by default,
+// `rest` is just what follows, so that a long key isn't kept twice. Otherwise it's the whole line.
+pub data Record { rank: Rank, starts_with_code: Bool, rest: List<u8> }
 
 Record is Ordered
 
 fn Record.new(take rank: Rank, line: [u8]) -> Record {
   claim result.rank == rank and result.spelling() == line
 
-  starts_with_key = line.starts_with(rank.key)
-  rest = if starts_with_key { line[rank.key.size..] } else { line }
-  Record { rank, starts_with_key, rest }
+  starts_with_code = line.starts_with(rank.code)
+  rest = if starts_with_code { line[rank.code.size..] } else { line }
+  Record { rank, starts_with_code, rest }
 }
 
 pub spec fn Record.spelling(self) -> [u8] {
-  if @starts_with_key { @rank.key + @rest } else { @rest }
+  if @starts_with_code { @rank.code + @rest } else { @rest }
 }
 
 pub fn Record.line(self) -> List<u8> {
   claim result == @spelling()
 
-  if @starts_with_key { @rank.key + @rest } else { @rest }
+  if @starts_with_code { @rank.code + @rest } else { @rest }
 }
 
 // The first record that has something else where a key wants a number.
@@ -58,7 +57,7 @@ pub spec fn is_numbered(list: [Record]) -> Bool {
 pub spec fn are_ranked_by(list: [Record], sort_keys: [SortKey]) -> Bool {
   every record in list {
     accepts(sort_keys, record.spelling())
-      and record.rank.key == keys.code_of(sort_keys, record.spelling())
+      and record.rank.code == keys.code_of(sort_keys, record.spelling())
   }
 }
 
@@ -93,8 +92,8 @@ pub fn parse(
       == lines_of(text)
 
     position = records.size
-    key = keys.encode(sort_keys, line) catch bad { fail BadNumber { position, text: bad.text } }
-    records.push(Record(Rank { key, position }, line))
+    code = keys.encode(sort_keys, line) catch bad { fail BadNumber { position, text: bad.text } }
+    records.push(Record(Rank { code, position }, line))
   }
 
   records
@@ -118,7 +117,7 @@ pub proof fn sorting_follows_the_keys(input: [Record], sort_keys: [SortKey]) {
 
   prove every a in input {
     every b in input {
-      (a.rank.key < b.rank.key) == comes_first(sort_keys, a.spelling(), b.spelling())
+      (a.rank.code < b.rank.code) == comes_first(sort_keys, a.spelling(), b.spelling())
     }
   } by {
     keys.codes_sort_as_keys_do(sort_keys, a.spelling(), b.spelling())

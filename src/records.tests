@@ -1,4 +1,4 @@
-fn keys_in(text: Str) -> List<Text> { parse(text).map(record => record.rank.key.utf8_lossy()) }
+fn keys_in(text: Str) -> List<Text> { parse(text).map(record => record.rank.code.utf8_lossy()) }
 
 test "the key ends at the first tab" {
   expect keys_in("b\t1\t2\na b\n\tno key\n") == ["b", "a b", ""]

@@ -7,7 +7,7 @@ test "a plan's outline shows each stretch that nobody owns" {
     Piece { interval: span("d", ""), owner: 0 },
   ]
   plan = Plan { version: plans.no_version, pieces, readers: [0, 2], sample: Sample([], 9) }
-  expect outline(plan, point => describe(records.parse(point.key.utf8_lossy())[0], Layout {}))
+  expect outline(plan, point => describe(records.parse(point.code.utf8_lossy())[0], Layout {}))
     == `nobody | "b" (line 1) | node 2 | "c" (line 1) | nobody | "d" (line 1) | node 0`
 }
 

@@ -1,4 +1,4 @@
-import ./fixtures { keys_of, rank, span, two_runs }
+import ./fixtures { keys_of, point, span, two_runs }
 import ./intervals { everything }
 
 fn Storage.deliver(edit self, run: Size, interval: Interval) -> Receipt {
@@ -32,7 +32,7 @@ test "the holdings share the room" {
 }
 
 test "a holding that has to give up its whole interval is dropped" {
-  var storage = owning([Interval { start: rank("b", 3), end: none }], 0)
+  var storage = owning([Interval { start: point("b", 3), end: none }], 0)
   expect storage.deliver(0, everything()) == :overflowed and storage.holdings.is_empty()
 }
 
