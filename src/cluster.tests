@@ -9,7 +9,7 @@ const rough = Conditions { loss: 20, duplication: 20, max_delay: 5 }
 type Shape = shuffled | ascending | descending | few_keys | flood
 
 // Makes `count` lines that each have a key of four digits, and then their own position.
-fn lines_of(shape: Shape, count: Size) -> List<Text> {
+fn shaped_lines(shape: Shape, count: Size) -> List<Text> {
   var rng = random.new(count), lines = List<Text>()
   for position in 0..count {
     key = match shape {
@@ -65,13 +65,13 @@ fn checked_sort(lines: [Text], run_size: input.RunSize, setup: Setup) -> Outcome
 }
 
 test "the pieces are in proportion to capacity, even in a flood of one key" {
-  outcome = checked_sort(lines_of(each(Shape.all), 3000), 10, setup_of([760, 1510, 2260]))
+  outcome = checked_sort(shaped_lines(each(Shape.all), 3000), 10, setup_of([760, 1510, 2260]))
   expect outcome.totals.plans == 1 and outcome.pieces.size == 3
   for id, share in [500, 1000, 1500] { expect (outcome.held_by(id) - share).abs() < 150 }
 }
 
 test "on a perfect network, each record is sent once" {
-  totals = checked_sort(lines_of(:shuffled, 900), 10, setup_of([500, 500, 500], perfect)).totals
+  totals = checked_sort(shaped_lines(:shuffled, 900), 10, setup_of([500, 500, 500], perfect)).totals
   sent = totals.nodes.sum(node => node.records_sent)
   expect sent + totals.local_records == 900
   expect totals.nodes.sum(node => node.records_received) == sent
@@ -80,7 +80,7 @@ test "on a perfect network, each record is sent once" {
 test "an overflowing receiver's interval is divided while its batches are still on the way" {
   // With no sample, the first plan gives everything to the largest node.
   setup = Setup { ..setup_of([400, 600, 500]), sample_size: 0 }
-  outcome = checked_sort(lines_of(each(Shape.all), 1200), 5, setup)
+  outcome = checked_sort(shaped_lines(each(Shape.all), 1200), 5, setup)
   expect outcome.totals.batches_that_were(:overflowed) > 0
   expect outcome.totals.batches_that_were(:trimmed) > 0
   expect [0, 1, 2].all(id => outcome.held_by(id) > 0)
@@ -89,8 +89,8 @@ test "an overflowing receiver's interval is divided while its batches are still 
 test "the sort finishes with no room to spare, and is refused with less" {
   setup = Setup { ..setup_of([105, 5, 35, 175]), sample_size: each(0, 3, 100) }
   shape = each(Shape.all)
-  _ = checked_sort(lines_of(shape, 300), 5, setup)
-  expect checked_sort(lines_of(shape, 301), 5, setup) fails :too_little_room(300)
+  _ = checked_sort(shaped_lines(shape, 300), 5, setup)
+  expect checked_sort(shaped_lines(shape, 301), 5, setup) fails :too_little_room(300)
 }
 
 test "a node that can't hold a run sits out, and its room isn't counted" {
@@ -98,23 +98,23 @@ test "a node that can't hold a run sits out, and its room isn't counted" {
   var capacities = List.filled(3, Size(55))
   capacities[node] = each(1, 4)
   setup = setup_of(capacities, crashes: [Outage { node: each(0, 1, 2), from: 50, until: 120 }])
-  outcome = checked_sort(lines_of(each(Shape.all), 100), 5, setup)
+  outcome = checked_sort(shaped_lines(each(Shape.all), 100), 5, setup)
   expect outcome.totals.nodes[node] == NodeTotals { capacity: capacities[node] }
-  expect checked_sort(lines_of(:flood, 101), 5, setup) fails :too_little_room(100)
+  expect checked_sort(shaped_lines(:flood, 101), 5, setup) fails :too_little_room(100)
 }
 
 test "a sort is refused when only a node that sits out is left" {
   setup = setup_of([200, 4], crashes: [Outage { node: 0, from: 20, until: none }])
-  expect checked_sort(lines_of(:flood, 100), 5, setup) fails :too_little_room(0)
+  expect checked_sort(shaped_lines(:flood, 100), 5, setup) fails :too_little_room(0)
 }
 
 test "one node will do, and so will no records" {
-  expect checked_sort(lines_of(:shuffled, 9), 1, setup_of([10])).pieces.size == 1
+  expect checked_sort(shaped_lines(:shuffled, 9), 1, setup_of([10])).pieces.size == 1
   expect checked_sort([], 1, setup_of([1, 1])).pieces.is_empty()
 }
 
 test "a seed repeats its run" {
-  lines = lines_of(:shuffled, 200)
+  lines = shaped_lines(:shuffled, 200)
   setup = setup_of([100, 150])
   expect checked_sort(lines, 5, setup) == checked_sort(lines, 5, setup)
   expect checked_sort(lines, 5, setup) != checked_sort(lines, 5, Setup { ..setup, seed: 2 })
@@ -123,14 +123,14 @@ test "a seed repeats its run" {
 test "a crashed receiver's interval is divided among the others" {
   node = each(0, 1, 2)  // Node 0 is the leader.
   setup = setup_of([420, 420, 420], crashes: [Outage { node, from: 60, until: none }])
-  outcome = checked_sort(lines_of(each(Shape.all), 600), 2, setup)
+  outcome = checked_sort(shaped_lines(each(Shape.all), 600), 2, setup)
   expect outcome.totals.nodes[node].records_received > 0 and outcome.held_by(node) == 0
   expect [0, 1, 2].all(id => id == node or outcome.held_by(id) > 250)
   expect outcome.totals.batches.undeliverable > 0
 }
 
 test "any node may crash at any tick, for good or for a while" {
-  lines = lines_of(:few_keys, 40)
+  lines = shaped_lines(:few_keys, 40)
   node = each(0, 1, 2)
   length: Size? = each(none, 1, 50)
   for from in 0..checked_sort(lines, 2, setup_of([22, 30, 22])).ticks {
@@ -140,7 +140,7 @@ test "any node may crash at any tick, for good or for a while" {
 }
 
 test "the sort waits for a node whose room it needs, but not for one that's gone" {
-  lines = lines_of(:shuffled, 150)
+  lines = shaped_lines(:shuffled, 150)
   crash = Outage { node: 1, from: 30, until: 900 }
   expect checked_sort(lines, 2, setup_of([100, 100], crashes: [crash])).ticks > 900
 
@@ -154,11 +154,11 @@ test "the sort waits for a node whose room it needs, but not for one that's gone
 test "two leaders with plans of their own come to agree" {
   cut_off = Outage { node: each(0, 1, 2), from: each(0, 20, 60), until: 300 }
   setup = setup_of([120, 120, 120], cut_offs: [cut_off])
-  expect checked_sort(lines_of(:shuffled, 300), 2, setup).totals.plans >= 3
+  expect checked_sort(shaped_lines(:shuffled, 300), 2, setup).totals.plans >= 3
 }
 
 test "a node that's cut off, however late, has to be back before its piece is collected" {
-  lines = lines_of(:shuffled, 40)
+  lines = shaped_lines(:shuffled, 40)
   node = each(0, 1)
   for from in 0..checked_sort(lines, 2, setup_of([22, 22])).ticks {
     setup = setup_of([22, 22], cut_offs: [Outage { node, from, until: 300 }])
@@ -169,7 +169,7 @@ test "a node that's cut off, however late, has to be back before its piece is co
 test "nothing gets to a node that's cut off, or from it" {
   cut_off = Outage { node: each(0, 1), from: 0, until: none }
   setup = setup_of([10, 10], perfect, cut_offs: [cut_off])
-  totals = checked_sort(lines_of(:shuffled, 9), 1, setup).totals
+  totals = checked_sort(shaped_lines(:shuffled, 9), 1, setup).totals
 
   // The two messages of the last tick are still on the way.
   expect totals.control.undeliverable == totals.control.sent - 2
@@ -177,7 +177,7 @@ test "nothing gets to a node that's cut off, or from it" {
 
 test "the sort finishes on a network that loses nine messages in ten" {
   terrible = Conditions { loss: 90, duplication: 50, max_delay: 9 }
-  _ = checked_sort(lines_of(each(Shape.all), 100), 5, setup_of([30, 50, 45], terrible))
+  _ = checked_sort(shaped_lines(each(Shape.all), 100), 5, setup_of([30, 50, 45], terrible))
 }
 
 fn kept_by(node: Node) -> Int { node.storage.holdings.sum(holding => holding.records.size) }
@@ -234,7 +234,7 @@ test "the printed peak is the most that a node ever held, even before it crashed
     setup_of(capacities, cut_offs: [outage]),
   )
   setup = Setup { ..failing, sample_size: each(0, 100) }
-  source = Input(records.parse(lines_of(:shuffled, 303).join("\n")), 7)
+  source = Input(records.parse(shaped_lines(:shuffled, 303).join("\n")), 7)
   expect printed_peaks(sort(source, setup)) == measured_peaks(source, setup)
 }
 
@@ -259,31 +259,31 @@ data Trial {
   seed: Int,
 }
 
-type Fate = survives | comes_back | crashes | is_cut_off
+type Prospect = survives | comes_back | crashes | is_cut_off
 
-type Members = List<(Small, Fate)> where 1 <= it.size <= 5
+type Members = List<(Small, Prospect)> where 1 <= it.size <= 5
 
 // Every outage begins at once, so that the sort can't finish ahead of it.
 test "one record more than the survivors can hold is refused" (members: Members) {
   var outages = Schedule {}, room = 0
-  for node, (own_room, fate) in members {
+  for node, (own_room, prospect) in members {
     outage = Outage { node, from: 0, until: none }
-    match fate {
+    match prospect {
       :survives => {}
       :comes_back => outages.crashes.push(Outage { ..outage, until: 50 })
       :crashes => outages.crashes.push(outage)
       :is_cut_off => outages.cut_offs.push(outage)
     }
 
-    if fate is :survives | :comes_back { room += own_room }
+    if prospect is :survives | :comes_back { room += own_room }
   }
 
   setup = Setup { ..setup_of(members.map(member => member.0 + 2)), outages }
   if members.all(member => member.1 is :crashes | :is_cut_off) {
-    expect checked_sort(lines_of(:flood, 1), 2, setup) fails :no_nodes_left
+    expect checked_sort(shaped_lines(:flood, 1), 2, setup) fails :no_nodes_left
   } else {
-    _ = checked_sort(lines_of(:flood, room), 2, setup)
-    expect checked_sort(lines_of(:flood, room + 1), 2, setup) fails :too_little_room(room)
+    _ = checked_sort(shaped_lines(:flood, room), 2, setup)
+    expect checked_sort(shaped_lines(:flood, room + 1), 2, setup) fails :too_little_room(room)
   }
 }
 
@@ -306,7 +306,7 @@ test "whatever fails, the sort finishes if the survivors have room" (trial: Tria
 
   count = room - room * (trial.spare_percent else 0) / 100
   run_size = 1 + trial.extra_run_size
-  _ = checked_sort(lines_of(trial.shape, count), run_size, Setup {
+  _ = checked_sort(shaped_lines(trial.shape, count), run_size, Setup {
     capacities: trial.rooms.map(own_room => Size(own_room) + run_size),
     sample_size: trial.sample_size,
     conditions: Conditions {
@@ -324,7 +324,7 @@ const usual = Conditions { loss: 5, duplication: 5, max_delay: 5 }
 // Sorts on equal nodes that could each hold everything, so that none is short of room.
 fn sort_with_cut_off(node_count: Size, cut_off: Outage, seed: Int) -> Outcome {
   setup = setup_of(List.filled(node_count, Size(60 * node_count)), usual, cut_offs: [cut_off])
-  checked_sort(lines_of(:ascending, 50 * node_count), 1, Setup { ..setup, seed })
+  checked_sort(shaped_lines(:ascending, 50 * node_count), 1, Setup { ..setup, seed })
 }
 
 fn expect_no_harm_to_others(node_count: Size, cut_off: Outage, seed: Int) {
@@ -396,7 +396,7 @@ test "a key is copied only a few times, however many nodes and messages there ar
   }
 
   padding = "x".repeat(1000)
-  short = lines_of(shape, 48).map(line => copy line[..4])
+  short = shaped_lines(shape, 48).map(line => copy line[..4])
   long = short.map(key => if is_padded_in_front { padding + key } else { key + padding })
   extra = bytes_to_sort(long, setup) - bytes_to_sort(short, setup)
   expect extra / (long.size * padding.size) <= 12

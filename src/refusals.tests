@@ -3,7 +3,7 @@
 import server/scenarios { CommandResult, run_command, write_file }
 import ./commands { days, lack_of_room, refusal, with_tool }
 
-table Mistake   | options: Str                    | message: Str {
+table BadOption | options: Str                    | message: Str {
   no_nodes      | ""                              | "--nodes is needed"
   empty_node    | "--nodes 9,0"                   | "--nodes has to list capacities of 1 or more, as in 400,250,150"
   large_batch   | "--nodes 9,3 --batch 4"         | "--batch is more than a node can hold"
@@ -25,8 +25,8 @@ table Mistake   | options: Str                    | message: Str {
 
 test "refuses options that make no sense" with scenarios {
   with_tool(
-    () => for mistake in Mistake.all {
-      expect run_command("in {mistake.options}") == refusal(2, "{mistake.message} (see --help)")
+    () => for bad in BadOption.all {
+      expect run_command("in {bad.options}") == refusal(2, "{bad.message} (see --help)")
     }
   )
 }

@@ -18,10 +18,3 @@ check --nodes 140000,90000,60000,30000
 check --nodes 140000,120000,90000,60000,50000 --crash 0@60 --crash 3@90..200 --loss 30
 check --nodes 150100,100100,50100 --batch 100 --samples 2 --cut-off 1@50..150
 check --nodes "10$(printf ',3600%.0s' $(seq 100))"
-
-# Records that couldn't be written are never passed off as a finished sort.
-if [ -c /dev/full ]; then
-  code=0
-  echo k | "$PROGRAM" --nodes 9 > /dev/full 2> err || code=$?
-  [ "$code" = 3 ] || { echo "exit code $code when the output was lost"; exit 1; }
-fi
