@@ -3,28 +3,15 @@ import random
 import ./coverage { contents_of }
 import ./dividing { NodeId, Piece, intervals_of }
 import ./history { History }
-import ./input { Input, RunSize }
+import ./input { Input }
 import ./intervals { are_in_order }
-import ./network { Conditions, Envelope, Network }
+import ./network { Envelope, Network }
 import ./nodes { Config, Node, Outbox }
-import ./outages { Schedule }
 import ./plans { Job, Plan }
 import ./records { Record }
+import ./setups { Setup, ticks_per_share }
 import ./storage
 import ./totals { NodeTotals, Totals }
-
-// Whatever the input's size, a node reads its share in this many ticks at most.
-pub const ticks_per_share = 100
-
-pub type Capacities = List<Size> where not it.is_empty()
-
-pub data Setup {
-  capacities: Capacities,
-  sample_size: Size,
-  conditions: Conditions,
-  outages: Schedule = Schedule {},
-  seed: Int,
-}
 
 pub data SortedPiece { owner: NodeId, records: List<Record> }
 
@@ -47,40 +34,6 @@ pub data Outcome {
 
 pub fn Outcome.held_by(self, id: NodeId) -> Int {
   @pieces.sum(piece => if piece.owner == id { piece.records.size } else { 0 })
-}
-
-// Why a sort can never finish. `room` is what the surviving nodes have between them.
-pub type Failure = no_nodes_left | too_little_room(room: Size)
-
-// True if the nodes that are never lost for good can hold the input, besides a run each.
-pub spec fn Setup.has_room_for(self, source: Input) -> Bool {
-  ids = range_list(0, @capacities.size)
-  ids.any(id => @outages.survives(id))
-    and ids.sum(id => if @outages.survives(id) {
-      max(@capacities[id] - source.run_size, 0)
-    } else {
-      0
-    }) >= source.contents().size
-}
-
-// The room in those of the first `count` nodes that haven't been lost for good by `now`.
-pub spec fn Setup.room_at(self, now: Int, run_size: Int, count: Int) -> Int {
-  require 0 <= count <= @capacities.size
-
-  range_list(0, count).sum(id => {
-    if @outages.survives_to(id, now) { max(@capacities[id] - run_size, 0) } else { 0 }
-  })
-}
-
-pub fn Setup.room_left(self, now: Size, run_size: RunSize) -> i128 {
-  claim result == @room_at(now, run_size, @capacities.size)
-
-  var room = i128(0)
-  for id, capacity in @capacities {
-    if not @outages.is_gone_for_good(id, now) { room += max(capacity - run_size, 0) }
-  }
-
-  room
 }
 
 type Cluster {
@@ -133,8 +86,7 @@ pub fn sort(source: Input, setup: Setup) -> Outcome {
   // A sort is only refused if the survivors lack room. That it otherwise ends is only tested.
   claim if setup.has_room_for(source) { never fails }
   claim if succeeds {
-    setup.room_at(result.ticks - 1, source.run_size, setup.capacities.size)
-      >= source.contents().size
+    setup.room_at(result.ticks - 1, source.run_size) >= source.contents().size
   }
 
   // A node gets records from the input only through its storage, apart from its one sample of keys.
@@ -146,38 +98,13 @@ pub fn sort(source: Input, setup: Setup) -> Outcome {
     // This holds on every tick, and the claims on the pieces and the plans follow from it.
     invariant cluster.is_sound(source) and cluster.past.is_before(cluster.now, 0)
 
-    if hopeless(source, setup, cluster.now) is some(failure) { fail failure }
+    if setup.hopeless(source, cluster.now) is some(failure) { fail failure }
     cluster.step(source)
   }
 
   pieces = take cluster.pieces else never
   totals = Totals { ..cluster.totals, batches_in_flight: cluster.network.batches_in_flight() }
   Outcome { pieces, totals, timeline: cluster.timeline, ticks: cluster.now }
-}
-
-// The nodes can't tell a lost peer from a slow one, and would wait for it forever. So it's the
-// simulation that gives up, once the nodes that are left can't hold the input.
-fn hopeless(source: Input, setup: Setup, now: Size) -> Failure? {
-  spec is_any_left = any id in 0..setup.capacities.size { setup.outages.survives_to(id, now) }
-  spec room_left = setup.room_at(now, source.run_size, setup.capacities.size)
-  claim match result {
-    none => is_any_left and room_left >= source.contents().size
-    :no_nodes_left => not is_any_left
-    :too_little_room(told) => told == room_left and room_left < source.contents().size
-  }
-
-  claim if setup.has_room_for(source) { result is none }
-
-  var survivors = 0
-  for id in 0..setup.capacities.size {
-    invariant (survivors > 0) == any earlier in 0..id { setup.outages.survives_to(earlier, now) }
-
-    if not setup.outages.is_gone_for_good(id, now) { survivors += 1 }
-  }
-
-  if survivors == 0 { return :no_nodes_left }
-  room = setup.room_left(now, source.run_size)
-  if room < source.record_count() { :too_little_room(Size(room)) } else { none }
 }
 
 fn Cluster.new(source: Input, setup: Setup) -> Cluster {

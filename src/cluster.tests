@@ -1,6 +1,8 @@
 import sim
-import ./outages { Outage }
+import ./network { Conditions }
+import ./outages { Outage, Schedule }
 import ./report
+import ./setups { Capacities }
 import ./tables { Layout }
 
 const perfect = Conditions { loss: 0, duplication: 0, max_delay: 1 }

@@ -3,11 +3,12 @@ import cli
 import io
 import system
 import ./choices { BadKey }
-import ./cluster { Failure }
+import ./cluster
 import ./input { Input }
 import ./options { Options }
 import ./records { is_sorting_of }
 import ./report
+import ./setups { Failure }
 import ./tables { BadLine, File, OtherHeader, Table }
 
 fn explain(failure: Failure, source: Input) -> LogLine {

@@ -1,12 +1,12 @@
 // The command line.
 import cli
 import ./choices { Choice }
-import ./cluster { Capacities, Setup }
 import ./input { RunSize }
 import ./network { Conditions, Loss, Percent }
 import ./nodes { Delay }
 import ./outages { Outage, Schedule }
 import ./report { Detail }
+import ./setups { Capacities, Setup, ticks_per_share }
 
 // Sorts lines by their tab-separated columns, on simulated nodes of uneven capacity.
 pub data Options {
@@ -73,16 +73,15 @@ pub fn Options.choices(self) -> List<Choice> {
 pub fn Options.run_size(self, record_count: Size) -> RunSize {
   // The default never gets a sort refused, on any tick, that the smallest batch would let go on.
   claim every now: Size {
-    if @batch is none and @setup().room_at(now, 1, @nodes.capacities.size) >= record_count {
-      @setup().room_at(now, result, @nodes.capacities.size) >= record_count
+    if @batch is none and @setup().room_at(now, 1) >= record_count {
+      @setup().room_at(now, result) >= record_count
     }
   }
 
   // However uneven the nodes are, the runs are few, unless the input needs the room.
-  spec most_runs = @nodes.capacities.size * cluster.ticks_per_share
+  spec most_runs = @nodes.capacities.size * ticks_per_share
   spec is_roomy = every now: Size {
-    @setup().room_at(now, max(record_count.ceil_div(most_runs), 1), @nodes.capacities.size)
-      >= record_count
+    @setup().room_at(now, max(record_count.ceil_div(most_runs), 1)) >= record_count
   }
 
   claim if @batch is none and is_roomy { record_count <= result * most_runs }
@@ -93,7 +92,7 @@ pub fn Options.run_size(self, record_count: Size) -> RunSize {
   // Nothing will help, so have the refusal say how much room there is at best.
   if setup.room_left(0, 1) < record_count { return 1 }
 
-  var size = max(record_count.ceil_div(setup.capacities.size * cluster.ticks_per_share), 1)
+  var size = max(record_count.ceil_div(setup.capacities.size * ticks_per_share), 1)
   ticks = setup.outages.turning_points()
   while ticks.any(tick => setup.room_left(tick, size) < record_count <= setup.room_left(tick, 1)) {
     size /= 2
