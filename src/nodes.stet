@@ -5,7 +5,7 @@ import ./coverage { contents_of }
 import ./dividing { NodeId, Piece, intervals_of }
 import ./history { History }
 import ./holdings
-import ./input { Batch, Input, RunSize }
+import ./input { Batch, Input }
 import ./intervals { Interval, Point, are_apart, are_in_order }
 import ./peers { Peers }
 import ./plans { Job, Plan, Progress, Status, Version }
