@@ -1,43 +1,73 @@
 # unevensort
 
-Sorts more records than any one machine can hold, on simulated nodes of uneven capacity. The network
-loses, repeats and reorders messages, and any node may overflow, crash or be cut off. It prints the
-sorted pieces and the transfer totals.
+unevensort is a simulation that runs in one process. It shows how machines of different sizes, called
+nodes, can sort more records than any one of them can hold, even when many records have the same key.
+The simulated network loses, repeats and reorders messages, and any node may overflow, crash or be cut
+off. The program prints the sorted records in pieces, with totals of what was transferred. It uses no
+real network, and the whole input has to fit in your own machine's memory.
 
 ## Running it
 Build it with `stet build -o unevensort`. Each line of the input is a record, and by default its key
-is the text before the first tab. Here a flood of one key is divided, and node 1 crashes on the way:
+is the text before the first tab. `--nodes` says how many records each node can hold. This sorts eight
+records on three nodes, and crashes node 1 on tick 10 of the simulated clock:
 
     printf 'pear\t1\nfig\t2\npear\t3\napple\t4\npear\t5\npear\t6\npear\t7\nkiwi\t8\n' |
-      ./unevensort --nodes 4,6,4,3 --crash 1@30
+      ./unevensort --nodes 5,6,5 --crash 1@10
+
+It prints this:
+
+    piece 1: node 0, 2 records, from "apple" (line 4) to "fig" (line 2)
+      apple	4
+      fig	2
+    piece 2: node 0, 1 record, from "kiwi" (line 8) to "kiwi" (line 8)
+      kiwi	8
+    piece 3: node 2, 1 record, from "pear" (line 1) to "pear" (line 1)
+      pear	1
+    piece 4: node 0, 1 record, from "pear" (line 3) to "pear" (line 3)
+      pear	3
+    piece 5: node 2, 3 records, from "pear" (line 5) to "pear" (line 7)
+      pear	5
+      pear	6
+      pear	7
+
+    node  capacity  peak  output  sent  received
+    0            5     5       4     2         2
+    1            6     0       0     0         0
+    2            5     5       4     2         2
+
+    messages  sent  lost  duplicated  undeliverable
+    batches     41     1           1              0
+    control    115     6           7             42
+
+    batches: 34 stored, 4 trimmed, 2 overflowed, 1 repeated, 0 outdated, 0 still in flight
+    records: 8 sorted, 4 sent, 7 passed within a node
+    finished in 116 ticks, after 4 plans
+
+Read in order, the pieces are the sorted input. The pears were divided between two nodes, and kept
+their original order. `peak` is the most records that a node ever held, and `sent` and `received` count
+records, including repeats. A batch that arrives is *stored*, is *trimmed* because it was made for
+an older and larger piece, *overflows* its receiver, or is dropped as *repeated* or *outdated*.
 
 `--key COLUMN[:number][:desc]` sorts by a tab-separated column, as text or as a decimal number of any
 length. It can be repeated, and each key settles the ties of those before it. COLUMN is a position from
-1, or with `--header`, a name from the first line, which then stays on top. A byte order mark that
-begins a line and a Windows line end are printed, but are no part of any key. NOTES.md has the exact
-rules. This sorts by country, and then by amount, largest first:
+1. With `--header` it can also be a name from the first line, which then stays on top.
 
-    printf 'country\tamount\nUS\t9\nDE\t12.50\nUS\t100\nDE\t80\n' |
-      ./unevensort --nodes 3,3 --header --key country --key amount:number:desc
+You can name files in place of standard input, and they're sorted as one input, in the order given.
+This makes two files, and sorts them by country and then by amount, largest first:
 
-Any number of files can be given in place of standard input. They're sorted as one input, in the order
-given, and with two or more, each line number comes with its file's name, as in `tue.tsv line 2`. With
-`--header`, every file that isn't empty has to begin with the same header, which is printed once and
-never sorted. A file with other columns is refused, and so is a later file that has no header.
+    printf 'country\tamount\nUS\t9\nDE\t12.50\n' > mon.tsv
+    printf 'country\tamount\nUS\t100\nDE\t80\n' > tue.tsv
+    ./unevensort mon.tsv tue.tsv --nodes 3,3 --header --key country --key amount:number:desc
 
-    ./unevensort mon.tsv tue.tsv wed.tsv --nodes 400,250
-
-This shows each plan and what led to it, with a sample that's too small and a leader that restarts:
+`--show records` prints just the records and any header, and `--show summary` leaves them out.
+`--show timeline` prints each plan for dividing the records, and what led to it. In this example the
+sample is too small, and the leader restarts:
 
     seq -w 1000 | ./unevensort --nodes 600,400,300,200 --samples 1 --crash 0@70..400 --show timeline
 
-`--show summary` leaves out the records, and `--show records` prints just them and any header.
-`--help` lists the network's settings. The exit code is 1 if the surviving nodes can't hold the input,
-2 for a bad option or for bad or unreadable input, and 3 if output was lost.
-
-In the totals, `peak` is the most records that a node ever held, and `sent` and `received` count
-records, including repeats. A batch that arrives is *stored*, is *trimmed* because it was cut for an
-older and wider interval, *overflows* its receiver, or is dropped as *repeated* or *outdated*.
+Each node sets aside `--batch` records of its capacity to work in, and the rest is its room. The exit
+code is 1 if the surviving nodes lack room for the input, 2 for a bad option or for bad or unreadable
+input, and 3 if output was lost. `--help` lists every option, and NOTES.md has the exact rules.
 
 ## How it works
 src/nodes.stet has the rules that each node follows, and src/cluster.stet drives them.
@@ -45,86 +75,63 @@ src/nodes.stet has the rules that each node follows, and src/cluster.stet drives
 1. Each line's keys are written as one code, which sorts byte by byte as they do (src/keys.stet).
    Records are ordered by code and then by position, so a dividing point can fall among equal keys.
 2. Each node samples its share of the input, and keeps telling the others its status. The
-   lowest-numbered node that seems alive leads, and announces a plan that divides the order in
-   proportion to the nodes' room. Every node follows the highest plan that it has seen, and one that
-   several nodes share is above any that a node made alone.
-3. A status lists the batches that a node still lacks. The others read the input a run at a time,
-   sort the run, and send the batches that are asked for.
+   lowest-numbered node that seems alive leads. It announces a plan that gives each node an interval of
+   the sorted order, in proportion to its room (src/plans.stet).
+3. The nodes read the input a run of records at a time, and sort each run. They send each receiver a
+   batch with the run's records in its interval, until it stops asking.
 4. A batch says "these are all the records of this run in this interval", which stays true whatever
    happens to the plan. So an old batch is safe to use or to drop.
 5. A receiver that overflows gives up the top of its interval, and one that falls silent loses all of
-   it. The leader divides what's left unowned among the nodes that have room.
+   it. The leader divides what's left among the nodes that have room. A node that was only cut off
+   comes back with a plan of its own, and src/cut_offs.stet has the rules for that.
 
-The simulation runs in one process. A million records take about 1 s and 300 MB on 4 nodes, 3 s on
-100, and 15 s on 300, since the messages grow with the square of the number of nodes. A nearly full
-cluster needs smaller batches and more plans: 100 nodes take 30 s with 0.5% of their capacity to
-spare, and 3 minutes with 0.1%. By two keys, a million records take about 1.5 s and 400 MB on 4 nodes.
-A thousand files take about as long as one with the same records. On 100 nodes, 10,000 keys of 50 KB
-take about 2 s and 2 GB, or 15 s if they differ only at their ends.
+## Speed and known limits
+A million records take about 1 s and 300 MB on 4 nodes, 3 s on 100, and 15 s on 300, since the messages
+grow with the square of the number of nodes. A nearly full cluster is slower: 100 nodes take 30 s with
+0.5% of their capacity unused, and 3 minutes with 0.1%. On 100 nodes, 10,000 keys of 50 KB take about
+2 s and 2 GB, or 15 s if they differ only at their ends.
 
-## What's proved, and what isn't
-**Proved,** for every input, seed and schedule of outages. The proofs start once the files and options
-have been read, and stop before anything is printed. They don't say that a sort ends.
-- Read in order, the pieces have every record once, with its line unchanged, in the order that the
-  keys give.
+- A `--batch` near the input's size makes uneven pieces of sorted input.
+  `seq -w 1100 | ./unevensort --nodes 3000,3000 --batch 1000` gives pieces of 1,000 and 100 records.
+- The default batch allows for an outage that's set for after the sort ends, which can make the sort
+  far slower. Giving `--batch` cures that.
+- The default batch can make a sort wait for a node that's due back.
+  `seq -w 1000 | ./unevensort --nodes 502,502,502 --crash 2@0..2000000` waits for node 2, and with
+  `--batch 2` it doesn't.
+
+## What's proved, and what's only tested
+`stet prove` checks the proofs, and `stet test --scripts` runs the tests.
+
+**These are proved** for every input, seed and schedule of outages. The proofs start once the files and
+options have been read, and stop before anything is printed. They don't say that a sort ends.
+- Read in order, the pieces have every record once, with its line unchanged, in the order that the keys
+  give. Records that tie are in the order of their files, and then of their lines.
+- Numbers are ordered by their exact value, and missing ones come last. Anything else in a number
+  column is refused.
 - Giving a line a byte order mark or a Windows line end, if it has none, changes none of its keys.
-- Records that tie are in the order of their files, and then of their lines. A file's last line never
-  runs into the next file.
-- The file and line number that are worked out for a record, or for the first bad number, lead to
-  the very line that it came from, and not just to one that reads the same.
-- Numbers are ordered by their exact value, however long they are and however they're written, and
-  missing ones come last in both directions. Anything else in a number column is refused, and a
-  number or an empty column never is.
-- With `--header`, the input's first line is the header, and a sort only starts if every file that isn't
-  empty begins with the same names in the same order. Those lines aren't sorted and take no node's room.
-  Every other line is sorted as a record, even a header that's further down a file.
-- A file is refused for its header only if that differs. It's the first such file, and it's refused
-  ahead of a bad number or a key that doesn't fit the header.
-- However late or often a batch arrives, it never adds or hides a record. A node holds exactly its
-  interval's records from the runs that it has taken in.
-- No plan has pieces that overlap, even with two leaders or one that restarts.
-- The records that a node stores, plus the run or batch in hand, never exceed its capacity. Its peak
-  is the most that they have come to, even before a crash. The sampled keys, which every node is sent,
-  aren't counted, and may be far more than its capacity.
-- An interval is divided into pieces that join end to end, in proportion to the nodes' spare room, even
-  if every key is the same. This is measured in stretches between sampled records, and no node falls a
-  whole stretch short. Spare room is the leader's estimate, so a node can still be given too much.
-- A sort is refused for lack of room only if no node survives, or the survivors can't hold the input
-  after each sets aside a batch. A survivor is a node that's given no outage without an end. A sort
-  that finishes had room on its last tick.
-- Nodes that would have room with `--batch 1` have room with the default batch. If the survivors have
-  room with a batch of a hundredth of a node's share, the default is no smaller, however tiny a node is.
+- With `--header`, a sort only starts if every file that isn't empty begins with the same names. Those
+  lines aren't sorted, and take no node's room.
+- The file and line that are worked out for a record, or for the first bad number, are its own.
+- No plan has pieces that overlap, and a late or repeated batch never adds or hides a record.
+- The records that a node stores, and those that it's working on, never exceed its capacity. The
+  sampled keys aren't counted, and may be far more than that.
+- A sort is refused for lack of room only if no node survives, or the survivors' room is too small for
+  the input. A survivor is a node whose outages all have an end.
+- Nodes that would have room with `--batch 1` have room with the default batch.
 
-The claims about the whole sort are on `sort` in src/cluster.stet, and src/history.stet and
-src/coverage.stet say why they hold. The claims on `main` tie the sort to the keys, whose order is
-spelled out in src/ordering.stet and src/decimals.stet. src/magnitudes.stet has the proof about numbers.
-The claims about files, headers and line numbers are in src/tables.stet, those about dividing are in
-src/dividing.stet, and those about the default batch are in src/options.stet.
+The claims about the whole sort are on `sort` in src/cluster.stet and on `main` in src/main.stet. Those
+about files and headers are in src/tables.stet, and those about the default batch in src/options.stet.
 
-**Checked as it runs:** indexes, arithmetic, and conditions such as that a run exists.
-One that failed would be a panic, with no pieces. That none ever fails is only tested.
+**These are only tested.** The tests crash each node at every tick of a small sort, generate clusters
+and faults, and compare the output with a slow model and with the system's stable sort.
+- A sort finishes whenever the surviving nodes have room, and doesn't panic. Indexes and arithmetic are
+  checked as it runs.
+- The nodes' shares follow their capacities, even when every key is the same.
+- A node that's cut off doesn't cost two or more others their shares. A network that loses many
+  messages in a row can still get a healthy node taken for crashed.
+- Long keys, many files and long waits stay quick.
+- The network, the outages and the choice of leader behave as described.
+- The options and files are read correctly, and the records, totals and messages are printed correctly.
 
-**Only tested:**
-- That a sort ends at all. The tests have it finish whenever the survivors have room, even with none
-  to spare, and be refused with one record more.
-- That a long wait costs little, however many runs the input has.
-- That a key is copied only a few times, however many nodes there are.
-- That the nodes' shares of the records follow their capacity, even in a flood. That takes a fair
-  sample, a good estimate of spare room, and a leader that plans by them.
-- That a node that's cut off doesn't cost two or more others their shares, or what they have
-  gathered. A network that loses many heartbeats in a row can still get a healthy node taken for crashed.
-- That the printed peak matches a count made from outside the nodes, and that it's no less than the
-  output that's credited to the node.
-- The choice of leader, the network's losses and delays, crashes and cut-offs, the other totals, the
-  options, and printing.
-- Reading the files in the order given, under the names given, and refusing the first that can't be read.
-- Getting a key's column, kind and direction from `--key` and the header, and refusing a bad key.
-- That messages, headings and the timeline show the right record's keys, file and line.
-
-The tests crash each node at every tick of a small sort, generate clusters and faults, compare
-generated tables and keys with a slow model, compare generated files with the same records in one, and
-compare the built program with the system's stable sort.
-
-**Neither:** that a node keeps no copy of a run or a batch outside its storage. None does today, but
-no claim or test would count one. The compiler only checks that a node takes nothing from the input
-except through its storage and its sample of keys.
+No proof or test would notice a node that kept a copy of some records outside its storage, though none
+does today.
