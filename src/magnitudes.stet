@@ -32,7 +32,7 @@ pub proof fn order_is_exact(a: [u8], b: [u8]) {
 
   // Only zero has an empty magnitude, so the signs are right.
   zeros_change_nothing(a, places)
-  zeros_change_nothing(b, places)
+  zeros_change_nothing(b, places)  // The same goes for the other number.
 }
 
 proof fn magnitudes_sort_by_distance(a: [u8], b: [u8], places: Int) {
@@ -138,6 +138,8 @@ proof fn wholes_sort_by_value(a: [u8], b: [u8]) {
   }
 
   if a.size == b.size { digits_sort_by_value(a, b, a.size) }
+
+  // With no leading zero, the longer text is worth at least a power of ten that the other is below.
   if a.size < b.size { power_grows_with_exponent(10, a.size, b.size - 1) }
 }
 

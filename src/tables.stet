@@ -76,7 +76,6 @@ fn find_header(files: [File]) -> Str? {
 
   index = try files.find_where(file => not file.text.is_empty())
   prove files[..index].flat_map(file => lines_of(file.text)).size == 0
-  proof flat_map_join([files[index]], files[index + 1..], file => lines_of(file.text))
   header = files[index].first_line()
   other = files.find_where(file => file.begins_otherwise(header)) else return header
   fail OtherHeader { place: top_of(files, other), expected: top_of(files, index) }
